@@ -1,0 +1,20 @@
+# Notes
+
+## Open questions
+- **Which sums and differences count?** The spec doesn't list them. We take every second- and
+  third-order mix of two or three different transmitters. Higher orders, such as 3A - 2B, and one
+  transmitter's own harmonics aren't counted.
+- **What did the old checker do, exactly?** Its source wasn't supplied, so legacy/ was written from
+  the spec's description. It uses 100 kHz bins, is given the plan's spacing and pair clearances, and
+  knows nothing of groups. If the real one turns up, it should replace that file.
+- **Can a stray hit one of its own sources?** We say no. A + B - C is near A only when B is just as
+  near C, and the spacing clearance already says how near two carriers may be.
+
+## Rules that must always hold
+1. A plan is never called clean while a signal lands too near a microphone that can be on with it.
+2. Every reported clash gives arithmetic that reproduces the stray frequency exactly.
+3. Transmitters that are never on together are never blamed together.
+4. Removing a microphone never creates a clash.
+5. List order never changes the verdict.
+6. The suggested removal clears as many clashes as it says, and no other single removal clears more.
+7. A plan is listed as wrongly called clean exactly when the old check passes it and it has a clash.
