@@ -3,3 +3,19 @@
 const max_khz = 3_000_000_000  // Radio ends at 3,000 GHz.
 
 pub type Khz = Int where 1 <= it <= max_khz
+
+type Megahertz = Decimal(3)
+type Kilohertz = Decimal(0)
+
+// Reads an amount such as 606.125 MHz or 350 kHz. It never rounds. The unit is required, since a
+// plan that's read a thousand times too wide would look clean.
+pub fn read(number: Str, unit: Str) -> Khz? {
+  match unit.lower_ascii() {
+    "mhz" => Khz.of((try Megahertz.read(number)).units)
+    "khz" => Khz.of((try Kilohertz.read(number)).units)
+    else => none
+  }
+}
+
+// Writes kilohertz as megahertz, with all three places and no unit.
+pub fn as_mhz(khz: Int) -> Text { Megahertz.units(khz).text() }

@@ -1,0 +1,48 @@
+// A channel plan: the microphones, and the rules that they're checked by.
+import ./frequency { Khz }
+
+// A microphone is known by its name. One with no group can be on at any time.
+pub data Mic { name: Text, khz: Khz, group: Text? = none }
+
+// How far a microphone has to be from another's carrier, and from the strays of a pair or a triple.
+pub data Clearances { spacing: Khz, pair: Khz, triple: Khz }
+
+pub data Rules {
+  clearances: Clearances,
+  // For the name of a microphone or a group, the names that it's never on with.
+  never_with: Map<Text, Set<Text>> = Map(),
+}
+
+// An entry counts both ways round, so the answer doesn't rely on how the map was filled.
+fn Rules.keeps_apart(self, one: Str, other: Str) -> Bool {
+  (@never_with.get(one) is some(names) and names.has(other))
+    or (@never_with.get(other) is some(others) and others.has(one))
+}
+
+fn Rules.keeps_from(self, name: Str, mic: Mic) -> Bool {
+  @keeps_apart(name, mic.name) or (mic.group is some(group) and @keeps_apart(name, group))
+}
+
+// Returns true if these are two different microphones that can be on at once.
+pub fn Rules.can_meet(self, a: Mic, b: Mic) -> Bool {
+  a.name != b.name
+    and not @keeps_from(a.name, b)
+    and not (a.group is some(group) and @keeps_from(group, b))
+}
+
+// The microphones are kept in order of frequency, for the search, and then of name, so that a
+// report doesn't depend on the order they were listed in.
+pub type Plan { pub readonly mics: List<Mic>, pub readonly rules: Rules }
+  claim every i in 0..@mics.size, j in i..@mics.size { @mics[i].khz <= @mics[j].khz }
+
+pub fn Plan.new(mics: [Mic], rules: Rules) -> Plan {
+  claim is_permutation(result.mics, mics) and identical(result.rules, rules)
+
+  Plan { mics: mics.sorted_by(mic => (mic.khz, mic.name[..])), rules }
+}
+
+pub fn Plan.without(self, name: Str) -> Plan {
+  claim result.mics == @mics.filter(mic => mic.name != name) and identical(result.rules, @rules)
+
+  Plan { mics: @mics.filter(mic => mic.name != name), rules: @rules }
+}
