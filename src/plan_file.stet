@@ -1,0 +1,162 @@
+// Reads a saved plan. README.md describes the format. The lines may come in any order.
+import ./frequency { Khz }
+import ./plan { Clearances, Mic, Plan, Rules }
+
+pub type Problem =
+  | unknown_line
+  | unprintable
+  | bad_clearance_line
+  | bad_mic_line
+  | bad_never_together_line
+  | bad_amount(Text)
+  | repeated_clearance(Text)
+  | missing_clearance(Text)
+  | repeated_name(Text)
+  | group_named_as_mic(Text)
+  | unknown_name(Text)
+  | apart_from_own_group(mic: Text, group: Text)
+
+pub fn Problem.message(self) -> Text {
+  match self {
+    :unknown_line => "a line has to begin with clearance, mic or never-together"
+    :unprintable => "the line has a control character in it"
+    :bad_clearance_line => "expected: clearance spacing|pair|triple NUMBER kHz|MHz"
+    :bad_mic_line => "expected: mic NAME NUMBER kHz|MHz [GROUP]"
+    :bad_never_together_line => "expected: never-together NAME NAME..."
+    :bad_amount(amount) => "{amount} isn't a whole number of kHz from 1 kHz to 3000000 MHz"
+    :repeated_clearance(kind) => "the {kind} clearance is given twice"
+    :missing_clearance(kind) => "there's no line like: clearance {kind} 100 kHz"
+    :repeated_name(name) => "{name} is listed twice"
+    :group_named_as_mic(name) => "{name} is the name of both a group and a microphone"
+    :unknown_name(name) => "there's no microphone or group named {name}"
+    :apart_from_own_group(mic, group) => "{mic} is in {group}, so they can't be kept apart"
+  }
+}
+
+pub data InvalidPlan { line_number: Int?, problem: Problem }
+
+data MicLine { line_number: Int, mic: Mic }
+data NeverTogetherLine { line_number: Int, names: List<Text> }
+
+// The lines so far. Names can't be looked up until all of them have been read.
+type Draft {
+  clearances: Map<Text, Khz> = Map(),
+  mics: Map<Text, MicLine> = Map(),
+  never_together: List<NeverTogetherLine> = [],
+}
+
+pub fn parse(text: Str) -> Plan {
+  var draft = Draft {}
+  for index, line in text.trim_prefix("\u{feff}").lines() {
+    draft.add_line(index + 1, words_before_comment(line)) catch problem {
+      fail InvalidPlan { line_number: index + 1, problem }
+    }
+  }
+
+  clearances = Clearances {
+    spacing: draft.clearance("spacing"),
+    pair: draft.clearance("pair"),
+    triple: draft.clearance("triple"),
+  }
+
+  Plan(draft.mics.map((_, line) => line.mic), Rules { clearances, never_with: draft.never_with() })
+}
+
+// Only a # that begins a word begins a comment, so Vox#1 is a name.
+fn words_before_comment(line: Str) -> List<Str> {
+  var words = line.words().list()
+  if words.find_where(word => word.starts_with("#")) is some(comment) { words.truncate(comment) }
+  words
+}
+
+fn Draft.add_line(edit self, line_number: Int, words: [Str]) {
+  if words.any(word => word.chars.any(char => char.is_unsafe_to_print())) {
+    fail Problem.unprintable
+  }
+
+  match words {
+    [] => {}
+    ["clearance", ..] => @add_clearance(words[1..])
+    ["mic", ..] => @add_mic(line_number, words[1..])
+    ["never-together", ..] => @add_never_together(line_number, words[1..])
+    else => fail Problem.unknown_line
+  }
+}
+
+fn read_amount(number: Str, unit: Str) -> Khz {
+  frequency.read(number, unit) else fail Problem.bad_amount("{number} {unit}")
+}
+
+fn Draft.add_clearance(edit self, words: [Str]) {
+  [kind, number, unit] = words else fail Problem.bad_clearance_line
+  if kind is not "spacing" | "pair" | "triple" { fail Problem.bad_clearance_line }
+  if @clearances.has(kind) { fail Problem.repeated_clearance(kind) }
+  @clearances[kind] = read_amount(number, unit)
+}
+
+fn Draft.add_mic(edit self, line_number: Int, words: [Str]) {
+  mic = match words {
+    [name, number, unit] => Mic { name, khz: read_amount(number, unit) }
+    [name, number, unit, group] => Mic { name, khz: read_amount(number, unit), group }
+    else => fail Problem.bad_mic_line
+  }
+
+  if @mics.has(mic.name) { fail Problem.repeated_name(mic.name) }
+  @mics[mic.name] = MicLine { line_number, mic }
+}
+
+fn Draft.add_never_together(edit self, line_number: Int, words: [Str]) {
+  if words.size < 2 { fail Problem.bad_never_together_line }
+
+  var names = List<Text>()
+  for name in words {
+    if names.has(name) { fail Problem.repeated_name(name) }
+    names.push(name)
+  }
+
+  @never_together.push(NeverTogetherLine { line_number, names })
+}
+
+fn Draft.clearance(self, kind: Str) -> Khz {
+  @clearances.get(kind)
+    else fail InvalidPlan { line_number: none, problem: :missing_clearance(kind) }
+}
+
+fn Draft.groups(self) -> Set<Text> {
+  var groups = Set<Text>()
+  for _, line in @mics {
+    group = line.mic.group else continue
+    if @mics.has(group) {
+      fail InvalidPlan { line_number: line.line_number, problem: :group_named_as_mic(group) }
+    }
+
+    groups.add(group)
+  }
+
+  groups
+}
+
+fn Draft.never_with(self) -> Map<Text, Set<Text>> {
+  groups = @groups()
+  var never_with = Map<Text, Set<Text>>()
+  for line in @never_together {
+    for index, name in line.names {
+      @check_name(name, line.names, groups) catch problem {
+        fail InvalidPlan { line_number: line.line_number, problem }
+      }
+
+      never_with.get_or_insert(name, Set()).extend(line.names[..index])
+    }
+  }
+
+  never_with
+}
+
+// Checks one of the names on a never-together line.
+fn Draft.check_name(self, name: Str, names: [Text], groups: Set<Text>) {
+  if groups.has(name) { return }
+  line = @mics.get(name) else fail Problem.unknown_name(name)
+  if line.mic.group is some(group) and names.has(group) {
+    fail Problem.apart_from_own_group(name, group)
+  }
+}

@@ -1,0 +1,68 @@
+const clearances = "clearance spacing 300 kHz\nclearance pair 100 kHz\nclearance triple 0.05 MHz\n"
+
+// Returns what's wrong with these lines, which are put before the clearances.
+fn refusal(lines: Str) -> (Int?, Problem)? {
+  _ = parse("{lines}\n{clearances}") catch e { return (e.line_number, e.problem) }
+  none
+}
+
+test "a plan is read, with its comments, tabs, CR LF and byte-order mark" {
+  plan = parse(
+    "\u{feff}# Leeds\r\n\r\nmic\tVox#1 606.125 MHz band # new\r\n mic Zoë 470000 kHz\n{clearances}"
+  )
+
+  expect plan.rules.clearances == Clearances { spacing: 300, pair: 100, triple: 50 }
+  expect plan.mics
+    == [Mic { name: "Zoë", khz: 470_000 }, Mic { name: "Vox#1", khz: 606_125, group: "band" }]
+}
+
+test "never-together keeps apart every two names on its own line, and no others" {
+  mics = "mic a 1 MHz one\nmic b 2 MHz two\nmic c 3 MHz\nmic d 4 MHz\nmic e 5 MHz one\n"
+  plan = parse("never-together one two c\nnever-together c d\n{mics}{clearances}")
+  partners = plan.mics.map(mic => {
+    plan.mics.filter(other => plan.rules.can_meet(mic, other)).map(other => other.name).join("")
+  })
+
+  expect partners == ["de", "d", "", "abe", "ad"]
+}
+
+test "a line that can't be understood is refused, and never skipped" {
+  expect refusal("\nmike a 600 MHz") == (2, :unknown_line)
+  expect refusal("mic a\u{1b}[2J 600 MHz") == (1, :unprintable)
+  expect refusal(each("mic", "mic a 600", "mic a 600 MHz one two")) == (1, :bad_mic_line)
+  expect refusal("mic lead vocal 600 MHz") == (1, :bad_amount("vocal 600"))
+  expect refusal("mic a 600.0125 MHz") == (1, :bad_amount("600.0125 MHz"))
+  expect refusal(each("clearance pair 100", "clearance quad 1 kHz")) == (1, :bad_clearance_line)
+  expect refusal("clearance pair 0 kHz") == (1, :bad_amount("0 kHz"))
+  expect refusal("mic a 600 MHz\nnever-together a") == (2, :bad_never_together_line)
+}
+
+test "nothing can be given twice, so no line overrides another" {
+  expect refusal("clearance pair 100 kHz") == (3, :repeated_clearance("pair"))
+  expect refusal("mic a 600 MHz\nmic a 601 MHz") == (2, :repeated_name("a"))
+  expect refusal("mic a 600 MHz\nnever-together a a") == (2, :repeated_name("a"))
+}
+
+test "each name has to mean one thing" {
+  expect refusal("mic a 600 MHz b\nmic b 601 MHz") == (1, :group_named_as_mic("b"))
+  expect refusal("mic a 600 MHz\nnever-together a b") == (2, :unknown_name("b"))
+  expect refusal("mic a 600 MHz band\nnever-together band a")
+    == (2, :apart_from_own_group("a", "band"))
+}
+
+test "no clearance has a default" {
+  kind = each("spacing", "pair", "triple")
+  _ = parse(clearances.replace("clearance {kind}", "#")) catch e {
+    expect e == InvalidPlan { line_number: none, problem: :missing_clearance(kind) }
+    return
+  }
+
+  panic("the plan was accepted")
+}
+
+test "a damaged plan is read or refused, without a panic" (position: u16, new_byte: u8?) {
+  var bytes = concat([clearances, "mic a 600.1 MHz one\nmic b 601 MHz\nnever-together one b # c\n"])
+  index = Int(position) % bytes.size
+  if new_byte is some(byte) { bytes[index] = byte } else { bytes.truncate(index) }
+  _ = parse(bytes.utf8_lossy()) catch e { expect not e.problem.message().is_empty() }
+}
