@@ -30,6 +30,14 @@ pub fn Rules.can_meet(self, a: Mic, b: Mic) -> Bool {
     and not (a.group is some(group) and @keeps_from(group, b))
 }
 
+pub fn Rules.can_three_meet(self, a: Mic, b: Mic, c: Mic) -> Bool {
+  @can_meet(a, b) and @can_meet(a, c) and @can_meet(b, c)
+}
+
+pub fn Rules.can_four_meet(self, a: Mic, b: Mic, c: Mic, d: Mic) -> Bool {
+  @can_three_meet(a, b, c) and @can_meet(a, d) and @can_meet(b, d) and @can_meet(c, d)
+}
+
 // The microphones are kept in order of frequency, for the search, and then of name, so that a
 // report doesn't depend on the order they were listed in.
 pub type Plan { pub readonly mics: List<Mic>, pub readonly rules: Rules }
