@@ -1,0 +1,41 @@
+import random
+import ./model { Act, Hit, Pack, Show }
+import ./plan_file
+
+fn number_of(mic: Mic) -> Int { mic.name[1..].to_int() else panic("packs are named mN") }
+
+fn found_hits(show: Show) -> List<Hit> {
+  plan = plan_file.parse(show.text())
+  var hits = List<Hit>()
+  for clash in plan.mics.flat_map(victim => clashes_on(plan, victim)) {
+    var factors = List.filled(show.packs.size, 0)
+    for term in clash.signal.terms() { factors[number_of(term.mic)] = term.factor }
+    hits.push(Hit { factors, victim: number_of(clash.victim) })
+  }
+
+  hits.sorted()
+}
+
+test "the search finds the model's clashes, each once" (show: Show) {
+  expect found_hits(show) == show.hits()
+}
+
+// Generated shows lean toward few packs on the lowest channels, so these fill the band.
+test "the same goes for full shows" {
+  var rng = random.new(1)
+  for _ in 0..200 {
+    packs = List.filled_by(7, _ => Pack { khz: 1 + rng.below(60), act: Act.all[rng.below(4)] })
+    show = Show { packs, has_spare: rng.below(2) == 0, spacing: 4, pair: 3, triple: 2 }
+    expect found_hits(show) == show.hits()
+  }
+}
+
+test "the largest frequencies and clearances don't overflow" {
+  var text = ""
+  for kind in ["spacing", "pair", "triple"] { text.add("clearance {kind} 3000000 MHz\n") }
+  for name in ["a", "b", "c", "d"] { text.add("mic {name} 3000000 MHz\n") }
+  plan = plan_file.parse(text)
+
+  // Three carriers, six of 2A - B and three of A + B - C.
+  expect clashes_on(plan, plan.mics[3]).size == 12
+}
