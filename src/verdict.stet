@@ -1,0 +1,44 @@
+// Sums up a plan's clashes, and works out which single removal clears the most.
+import ./clash { Clash, Kind }
+import ./plan { Plan }
+import ./search
+
+// The clashes of one kind, with the one that lands nearest its victim as an example.
+pub data Finding { count: Int, closest: Clash }
+
+pub type Verdict {
+  pub readonly clash_count: Int = 0,
+  pub readonly findings: Map<Kind, Finding> = Map(),
+  // How many clashes each microphone takes part in, as a source or as the victim.
+  blame: Map<Text, Int> = Map(),
+}
+
+// Removing any one of these microphones clears this many clashes.
+pub data Removal { names: List<Text>, clears: Int }
+
+pub fn Verdict.of(plan: Plan) -> Verdict {
+  var verdict = Verdict {}
+  for victim in plan.mics {
+    for clash in search.clashes_on(plan, victim) { verdict.add(clash) }
+  }
+
+  verdict
+}
+
+fn Verdict.add(edit self, clash: Clash) {
+  @clash_count += 1
+  for mic in clash.mics() { @blame.increment(mic.name) }
+
+  kind = clash.signal.kind()
+  edit finding = @findings.get_or_insert_by(kind, () => Finding { count: 0, closest: clash })
+  finding.count += 1
+  if clash.gap() < finding.closest.gap() { finding.closest = clash }
+}
+
+pub fn Verdict.is_clean(self) -> Bool { @clash_count == 0 }
+
+// Returns none for a clean plan. Every microphone that ties is named, so no order picks a winner.
+pub fn Verdict.best_removal(self) -> Removal? {
+  clears = try @blame.values().max()
+  Removal { names: @blame.filter((_, count) => count == clears).keys().sorted(), clears }
+}
