@@ -49,8 +49,9 @@ pub fn Plan.new(mics: [Mic], rules: Rules) -> Plan {
   Plan { mics: mics.sorted_by(mic => (mic.khz, mic.name[..])), rules }
 }
 
-pub fn Plan.without(self, name: Str) -> Plan {
-  claim result.mics == @mics.filter(mic => mic.name != name) and identical(result.rules, @rules)
+pub fn Plan.without(take self, name: Str) -> Plan {
+  claim result.mics == (old @mics).filter(mic => mic.name != name)
+  claim identical(result.rules, old @rules)
 
-  Plan { mics: @mics.filter(mic => mic.name != name), rules: @rules }
+  Plan { mics: @mics.filter(mic => mic.name != name), rules: take @rules }
 }

@@ -1,0 +1,52 @@
+// Puts clashes and verdicts into words.
+import ./clash { Clash, Kind, Signal, Term }
+import ./frequency { as_mhz }
+import ./plan { Clearances, Mic, Plan }
+import ./verdict { Verdict }
+
+fn mic_text(mic: Mic) -> Text { "{mic.name} at {as_mhz(mic.khz)} MHz" }
+
+fn term_text(term: Term) -> Text {
+  times = if term.factor.abs() == 1 { "" } else { "{term.factor.abs()} x " }
+  "{times}{as_mhz(term.mic.khz)} ({term.mic.name})"
+}
+
+fn signal_text(signal: Signal) -> Text {
+  if signal is :carrier(mic) { return mic_text(mic) }
+
+  terms = signal.terms()
+  var sum = terms.filter(term => term.factor > 0).map(term => term_text(term)).join(" + ")
+  for term in terms {
+    if term.factor < 0 { sum.add(" - {term_text(term)}") }
+  }
+
+  "{sum} = {as_mhz(signal.khz())} MHz"
+}
+
+pub fn clash_line(clash: Clash, clearances: Clearances) -> Text {
+  kind = clash.signal.kind()
+  landing = "{clash.gap()} kHz from {mic_text(clash.victim)}"
+  "{kind.name}: {signal_text(clash.signal)}, {landing} (needs {kind.clearance(clearances)} kHz)"
+}
+
+fn counts_text(verdict: Verdict) -> Text {
+  counts = Kind.all.filter_map(kind => {
+    finding = try verdict.findings.get(kind)
+    "{finding.count.with_commas()} {kind.name}"
+  })
+
+  "{verdict.clash_count.with_noun("clash", "clashes")} ({counts.join(", ")})"
+}
+
+fn removal_line(verdict: Verdict) -> Text? {
+  best = try verdict.best_removal()
+  choice = if best.names.size > 1 { "any one of " } else { "" }
+  cleared = "{best.clears.with_commas()} of {verdict.clash_count.with_commas()}"
+  "Best removal: {choice}{best.names.join(", ")}, which clears {cleared}."
+}
+
+pub fn summary(plan: Plan, verdict: Verdict) -> List<Text> {
+  mics = plan.mics.size.with_noun("microphone")
+  removal = removal_line(verdict) else return ["Clean: no clashes among {mics}."]
+  ["Not clean: {counts_text(verdict)} among {mics}.", removal]
+}
