@@ -1,8 +1,10 @@
 // micclash check PLAN [--without NAME]...
+// micclash compare PLAN...
 import cli
 import io
 import printf
 import system
+import ./comparison { Comparison }
 import ./plan { Plan }
 import ./plan_file
 import ./report
@@ -12,6 +14,9 @@ import ./verdict { Verdict }
 // Checks wireless microphone plans for interference from pairs and triples of transmitters.
 type Command =
   | check(plan: cli.File, CheckOptions)  // list a plan's clashes, and the best removal
+  | compare(plans: Plans)                // show which plans the old check wrongly called clean
+
+type Plans = List<cli.File> where it.size > 0
 
 data CheckOptions {
   without: List<Text>,  // check as if this microphone had been removed
@@ -62,9 +67,30 @@ fn check(file: cli.File, options: CheckOptions) -> u8 {
   if verdict.is_clean() { exit_clean } else { exit_clashes }
 }
 
+// A plan that can't be read is reported, and the rest are still compared.
+fn compare(files: [cli.File]) -> u8 {
+  var wrongly_clean = List<Text>(), unread = 0, has_clashes = false
+  for file in files {
+    plan = read_plan(file) catch e {
+      _ = e.report()
+      unread += 1
+      continue
+    }
+
+    comparison = Comparison.of(plan)
+    for line in report.comparison_lines(name_of(file), plan, comparison) { Console.print(line) }
+    if comparison.outcome == :wrongly_clean { wrongly_clean.push(name_of(file)) }
+    if not comparison.verdict.is_clean() { has_clashes = true }
+  }
+
+  Console.print(report.comparison_summary(wrongly_clean, files.size - unread, unread))
+  if unread > 0 { exit_bad_input } else if has_clashes { exit_clashes } else { exit_clean }
+}
+
 fn main() -> u8 {
   command = cli.read<Command>("micclash") catch e { return cli.report(e) }
   match command {
     :check(file, options) => check(file, options) catch e { e.report() }
+    :compare(files) => compare(files)
   }
 }

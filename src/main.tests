@@ -73,3 +73,45 @@ test "a plan that can't be read gets no verdict" with scenarios {
     expect run_command("check").exit_code == 2
   })
 }
+
+test "compare shows which plans the real C code wrongly passes, and why" with scenarios {
+  with_tool(() => {
+    write_plan("fine", ["mic a 600 MHz", "mic b 601 MHz"])
+    write_plan("close", ["mic a 600 MHz", "mic b 600.100 MHz"])
+    write_plan("acts", ["mic a 600 MHz one", "mic b 600 MHz two", "never-together one two"])
+    write_plan("rounded", ["mic a 600.049 MHz", "mic b 600.250 MHz"])
+    write_plan("triple", ["mic a 600 MHz", "mic b 601 MHz", "mic c 603 MHz", "mic d 604 MHz"])
+    expect run_command("compare fine close acts rounded triple") == printed(1, [
+      "fine: clean, as the old check said",
+      "close: not clean, as the old check said",
+      "  1 clash (1 spacing). Best removal: any one of a, b, which clears 1 of 1.",
+      "acts: clean, though the old check rejected it",
+      "rounded: WRONGLY CALLED CLEAN by the old check",
+      "  1 clash (1 spacing). Best removal: any one of a, b, which clears 1 of 1.",
+      "  Hidden by its rounding, such as:",
+      "    spacing: a at 600.049 MHz, 201 kHz from b at 600.250 MHz (needs 300 kHz)",
+      "triple: WRONGLY CALLED CLEAN by the old check",
+      "  4 clashes (4 triple). Best removal: any one of a, b, c, d, which clears 4 of 4.",
+      "  It never looks at triples, such as:",
+      "    triple: 601.000 (b) + 603.000 (c) - 604.000 (d) = 600.000 MHz, "
+        + "0 kHz from a at 600.000 MHz (needs 50 kHz)",
+      "The old check wrongly called 2 of 5 plans clean: rounded, triple",
+    ])
+
+    expect run_command("compare fine acts").exit_code == 0
+    expect run_command("compare close fine").exit_code == 1
+    expect run_command("compare").exit_code == 2
+  })
+}
+
+test "compare goes on past a plan that can't be read, and says so" with scenarios {
+  with_tool(() => {
+    write_plan("fine", ["mic a 600 MHz"])
+    expect run_command("compare missing fine") == CommandResult {
+      exit_code: 2,
+      stdout: "fine: clean, as the old check said\n"
+        + "The old check wrongly called 0 of 1 plan clean (1 more couldn't be read)\n",
+      stderr: "micclash: missing: no such file or folder\n",
+    }
+  })
+}

@@ -1,5 +1,6 @@
 // Puts clashes and verdicts into words.
 import ./clash { Clash, Kind, Signal, Term }
+import ./comparison { Comparison, Outcome }
 import ./frequency { as_mhz }
 import ./plan { Clearances, Mic, Plan }
 import ./verdict { Verdict }
@@ -49,4 +50,38 @@ pub fn summary(plan: Plan, verdict: Verdict) -> List<Text> {
   mics = plan.mics.size.with_noun("microphone")
   removal = removal_line(verdict) else return ["Clean: no clashes among {mics}."]
   ["Not clean: {counts_text(verdict)} among {mics}.", removal]
+}
+
+table headline(outcome: Outcome) -> Str {
+  :both_clean    => "clean, as the old check said"
+  :both_clash    => "not clean, as the old check said"
+  :wrongly_clean => "WRONGLY CALLED CLEAN by the old check"
+  :false_alarm   => "clean, though the old check rejected it"
+}
+
+table why_missed(kind: Kind) -> Str {
+  :spacing or :pair => "Hidden by its rounding"
+  :triple           => "It never looks at triples"
+}
+
+pub fn comparison_lines(name: Str, plan: Plan, comparison: Comparison) -> List<Text> {
+  var lines: List<Text> = ["{name}: {headline(comparison.outcome)}"]
+  removal = removal_line(comparison.verdict) else return lines
+  lines.push("  {counts_text(comparison.verdict)}. {removal}")
+  if comparison.outcome != :wrongly_clean { return lines }
+
+  for kind in Kind.all {
+    finding = comparison.verdict.findings.get(kind) else continue
+    lines.push("  {why_missed(kind)}, such as:")
+    lines.push("    {clash_line(finding.closest, plan.rules.clearances)}")
+  }
+
+  lines
+}
+
+pub fn comparison_summary(wrongly_clean: [Text], compared: Int, unread: Int) -> Text {
+  share = "{wrongly_clean.size.with_commas()} of {compared.with_noun("plan")}"
+  names = if wrongly_clean.is_empty() { "" } else { ": {wrongly_clean.join(", ")}" }
+  warning = if unread == 0 { "" } else { " ({unread.with_commas()} more couldn't be read)" }
+  "The old check wrongly called {share} clean{names}{warning}"
 }

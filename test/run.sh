@@ -34,6 +34,9 @@ expect_text out '601.000 (b) + 603.000 (c) - 600.000 (a) = 604.000 MHz'
 expect_exit 0 "$PROGRAM" check leeds.plan --without d
 expect_text out 'Clean'
 
+expect_exit 1 "$PROGRAM" compare leeds.plan
+expect_text out 'The old check wrongly called 1 of 1 plan clean: leeds.plan'
+
 expect_exit 2 "$PROGRAM" check missing.plan
 expect_text err 'no such file or folder'
 

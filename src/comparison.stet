@@ -1,0 +1,23 @@
+// Sets the old checker's verdict on a plan beside the exact one.
+import ./old_check { OldCheck }
+import ./plan { Plan }
+import ./verdict { Verdict }
+
+pub type Outcome = both_clean | both_clash | wrongly_clean | false_alarm
+
+table outcome_of(old_is_clean: Bool, is_clean: Bool) -> Outcome {
+  true  | true  => :both_clean
+  true  | false => :wrongly_clean
+  false | true  => :false_alarm
+  false | false => :both_clash
+}
+
+pub data Comparison { outcome: Outcome, verdict: Verdict }
+
+pub fn Comparison.of(plan: Plan) -> Comparison {
+  clearances = plan.rules.clearances
+  frequencies = plan.mics.map(mic => mic.khz)
+  old_is_clean = OldCheck.is_clean(frequencies, clearances.spacing, clearances.pair)
+  verdict = Verdict.of(plan)
+  Comparison { outcome: outcome_of(old_is_clean, verdict.is_clean()), verdict }
+}
