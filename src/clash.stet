@@ -110,3 +110,11 @@ pub fn Clash.mics(self) -> List<Mic> {
     :triple(_, a, b, c) => [a, b, c, @victim]
   }
 }
+
+pub spec fn Signal.comes_from(self, mics: [Mic]) -> Bool {
+  match self {
+    :carrier(a) => mics.has(a)
+    :pair(_, a, b) => mics.has(a) and mics.has(b)
+    :triple(_, a, b, c) => mics.has(a) and mics.has(b) and mics.has(c)
+  }
+}

@@ -2,27 +2,77 @@
 import ./clash { Clash, PairMix, Signal, TripleMix, is_too_near }
 import ./plan { Mic, Plan }
 
+spec fn lands_on(plan: Plan, victim: Mic, clash: Clash) -> Bool {
+  clash.victim == victim and clash.signal.comes_from(plan.mics) and clash.breaks(plan.rules)
+}
+
 // Returns each clash that lands on the victim, once.
 pub fn clashes_on(plan: Plan, victim: Mic) -> List<Clash> {
+  // Nothing is missed, and nothing is made up.
+  claim every clash: Clash { result.has(clash) == lands_on(plan, victim, clash) }
+
   var found = List<Clash>()
-  for a in plan.mics {
-    keep_if_clash(edit found, plan, Clash { signal: :carrier(a), victim })
-    for b in plan.mics {
-      add_pairs(edit found, plan, a, b, victim)
-      if a.khz <= b.khz {
-        for mix in TripleMix.all { add_triples(edit found, plan, mix, a, b, victim) }
-      }
+  for i, a in plan.mics {
+    invariant every clash: Clash {
+      found.has(clash) == (lands_on(plan, victim, clash) and plan.mics[..i].has(first_of(clash)))
     }
+
+    keep_if_clash(edit found, plan, Clash { signal: :carrier(a), victim })
+    add_mixes(edit found, plan, a, victim)
   }
 
   found
 }
 
+spec fn first_of(clash: Clash) -> Mic {
+  match clash.signal {
+    :carrier(a) | :pair(_, a, _) | :triple(_, a, _, _) => a
+  }
+}
+
+spec fn is_mix_of(clash: Clash, first: Mic, seconds: [Mic]) -> Bool {
+  match clash.signal {
+    :carrier(_) => false
+    :pair(_, a, b) | :triple(_, a, b, _) => a == first and seconds.has(b)
+  }
+}
+
+// Adds the clashes of every pair and triple that begins with `a`.
+fn add_mixes(edit found: List<Clash>, plan: Plan, a: Mic, victim: Mic) {
+  proved require plan.mics.has(a)
+  claim every clash: Clash {
+    spec is_new = lands_on(plan, victim, clash) and is_mix_of(clash, a, plan.mics)
+    found.has(clash) == ((old found).has(clash) or is_new)
+  }
+
+  for i, b in plan.mics {
+    invariant every clash: Clash {
+      spec is_new = lands_on(plan, victim, clash) and is_mix_of(clash, a, plan.mics[..i])
+      found.has(clash) == ((old found).has(clash) or is_new)
+    }
+
+    add_pairs(edit found, plan, a, b, victim)
+    if a.khz <= b.khz {
+      for mix in TripleMix.all { add_triples(edit found, plan, mix, a, b, victim) }
+    }
+  }
+}
+
 fn keep_if_clash(edit found: List<Clash>, plan: Plan, take clash: Clash) {
+  claim every other: Clash {
+    spec is_new = other == old clash and other.breaks(plan.rules)
+    found.has(other) == ((old found).has(other) or is_new)
+  }
+
   if clash.breaks(plan.rules) { found.push(clash) }
 }
 
 fn add_pairs(edit found: List<Clash>, plan: Plan, a: Mic, b: Mic, victim: Mic) {
+  claim every clash: Clash {
+    spec is_tried = clash.victim == victim and clash.signal is :pair(_, x, y) and (x, y) == (a, b)
+    found.has(clash) == ((old found).has(clash) or (is_tried and clash.breaks(plan.rules)))
+  }
+
   for mix in PairMix.all {
     // Testing the numbers first saves copying the microphones for every miss.
     if is_too_near(mix.khz(a.khz, b.khz), victim.khz, plan.rules.clearances.pair) {
@@ -33,6 +83,14 @@ fn add_pairs(edit found: List<Clash>, plan: Plan, a: Mic, b: Mic, victim: Mic) {
 
 // Works out where a third microphone would score a direct hit, and tries only those near there.
 fn add_triples(edit found: List<Clash>, plan: Plan, mix: TripleMix, a: Mic, b: Mic, victim: Mic) {
+  claim every clash: Clash {
+    spec is_tried = clash.victim == victim
+      and clash.signal is :triple(m, x, y, c)
+      and (m, x, y) == (mix, a, b)
+      and plan.mics.has(c)
+    found.has(clash) == ((old found).has(clash) or (is_tried and clash.breaks(plan.rules)))
+  }
+
   direct_hit = mix.c * (victim.khz - mix.a_and_b * (a.khz + b.khz))
   for c in mics_near(plan, direct_hit, plan.rules.clearances.triple) {
     keep_if_clash(edit found, plan, Clash { signal: :triple(mix, a, b, c), victim })
@@ -40,8 +98,20 @@ fn add_triples(edit found: List<Clash>, plan: Plan, mix: TripleMix, a: Mic, b: M
 }
 
 fn mics_near(plan: Plan, khz: Int, distance: Int) -> [Mic] {
+  claim every mic: Mic {
+    result.has(mic) == (plan.mics.has(mic) and khz - distance < mic.khz < khz + distance)
+  }
+
   start = plan.mics.partition_point(mic => mic.khz <= khz - distance)
+  prove plan.mics.is_partitioned(mic => mic.khz <= khz - distance)
+  prove start == plan.mics.size or plan.mics[start].khz > khz - distance
+  prove every i in start..plan.mics.size { plan.mics[i].khz > khz - distance }
   var end = start
-  while end < plan.mics.size and plan.mics[end].khz < khz + distance { end += 1 }
+  while end < plan.mics.size and plan.mics[end].khz < khz + distance {
+    invariant every i in start..end { plan.mics[i].khz < khz + distance }
+
+    end += 1
+  }
+
   plan.mics[start..end]
 }
