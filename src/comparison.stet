@@ -15,6 +15,9 @@ table outcome_of(old_is_clean: Bool, is_clean: Bool) -> Outcome {
 pub data Comparison { outcome: Outcome, verdict: Verdict }
 
 pub fn Comparison.of(plan: Plan) -> Comparison {
+  claim (result.outcome is :both_clean | :false_alarm) == Verdict.of(plan).is_clean()
+  claim (result.outcome is :both_clean | :wrongly_clean) == (OldCheck.is_clean returned true)
+
   clearances = plan.rules.clearances
   frequencies = plan.mics.map(mic => mic.khz)
   old_is_clean = OldCheck.is_clean(frequencies, clearances.spacing, clearances.pair)

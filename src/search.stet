@@ -2,7 +2,7 @@
 import ./clash { Clash, PairMix, Signal, TripleMix, is_too_near }
 import ./plan { Mic, Plan }
 
-spec fn lands_on(plan: Plan, victim: Mic, clash: Clash) -> Bool {
+pub spec fn lands_on(plan: Plan, victim: Mic, clash: Clash) -> Bool {
   clash.victim == victim and clash.signal.comes_from(plan.mics) and clash.breaks(plan.rules)
 }
 

@@ -16,17 +16,30 @@ pub type Verdict {
 // Removing any one of these microphones clears this many clashes.
 pub data Removal { names: List<Text>, clears: Int }
 
+pub spec fn is_clash_of(plan: Plan, clash: Clash) -> Bool {
+  plan.mics.has(clash.victim) and search.lands_on(plan, clash.victim, clash)
+}
+
 pub fn Verdict.of(plan: Plan) -> Verdict {
+  claim result.is_clean() == every clash: Clash { not is_clash_of(plan, clash) }
+
   var verdict = Verdict {}
-  for victim in plan.mics {
-    for clash in search.clashes_on(plan, victim) { verdict.add(clash) }
+  for i, victim in plan.mics {
+    invariant verdict.clash_count >= 0
+    invariant verdict.is_clean() == every clash: Clash {
+      not (is_clash_of(plan, clash) and plan.mics[..i].has(clash.victim))
+    }
+
+    clashes = search.clashes_on(plan, victim)
+    prove if clashes.first() is some(first) { is_clash_of(plan, first) and first.victim == victim }
+    verdict.clash_count += clashes.size
+    for clash in clashes { verdict.tally(clash) }
   }
 
   verdict
 }
 
-fn Verdict.add(edit self, clash: Clash) {
-  @clash_count += 1
+fn Verdict.tally(edit self, clash: Clash) {
   for mic in clash.mics() { @blame.increment(mic.name) }
 
   kind = clash.signal.kind()
