@@ -45,3 +45,63 @@ pub proof fn order_never_changes_the_verdict(mics: [Mic], shuffled: [Mic], rules
 
   same_mics_same_clashes(Plan(mics, rules), Plan(shuffled, rules))
 }
+
+// The rest say what a clean verdict means on stage. They spell out the arithmetic, for microphones
+// in any order, so they'd catch a missing mix or a spelling that's wrongly skipped as a repeat.
+
+spec fn is_clear(sum: Int, victim: Mic, clearance: Int) -> Bool {
+  stray = max(sum, -sum)
+  stray == 0 or stray <= victim.khz - clearance or stray >= victim.khz + clearance
+}
+
+pub proof fn clean_carriers_are_spaced(plan: Plan, a: Mic, b: Mic) {
+  require Verdict.of(plan).is_clean()
+  require plan.mics.has(a), plan.mics.has(b), plan.rules.can_meet(a, b)
+  claim (a.khz - b.khz).abs() >= plan.rules.clearances.spacing
+
+  prove not is_clash_of(plan, Clash { signal: :carrier(a), victim: b })
+  prove not is_clash_of(plan, Clash { signal: :carrier(b), victim: a })
+}
+
+pub proof fn clean_pairs_hit_nobody(plan: Plan, a: Mic, b: Mic, victim: Mic) {
+  require Verdict.of(plan).is_clean()
+  require plan.mics.has(a), plan.mics.has(b), plan.mics.has(victim)
+  require plan.rules.can_meet(a, b), plan.rules.can_meet(a, victim), plan.rules.can_meet(b, victim)
+  claim is_clear(a.khz + b.khz, victim, plan.rules.clearances.pair)
+  claim is_clear(a.khz - b.khz, victim, plan.rules.clearances.pair)
+  claim is_clear(2 * a.khz + b.khz, victim, plan.rules.clearances.pair)
+  claim is_clear(2 * a.khz - b.khz, victim, plan.rules.clearances.pair)
+
+  prove not is_clash_of(plan, Clash { signal: :pair(:sum, a, b), victim })
+  prove not is_clash_of(plan, Clash { signal: :pair(:sum, b, a), victim })
+  prove not is_clash_of(plan, Clash { signal: :pair(:difference, a, b), victim })
+  prove not is_clash_of(plan, Clash { signal: :pair(:difference, b, a), victim })
+  prove not is_clash_of(plan, Clash { signal: :pair(:double_plus_one, a, b), victim })
+  prove not is_clash_of(plan, Clash { signal: :pair(:double_less_one, a, b), victim })
+  prove not is_clash_of(plan, Clash { signal: :pair(:one_less_double, b, a), victim })
+}
+
+pub proof fn clean_triples_hit_nobody(plan: Plan, a: Mic, b: Mic, c: Mic, victim: Mic) {
+  require Verdict.of(plan).is_clean()
+  require plan.mics.has(a), plan.mics.has(b), plan.mics.has(c), plan.mics.has(victim)
+  require plan.rules.can_meet(a, b), plan.rules.can_meet(a, c), plan.rules.can_meet(b, c)
+  require plan.rules.can_meet(a, victim),
+    plan.rules.can_meet(b, victim),
+    plan.rules.can_meet(c, victim)
+  claim is_clear(a.khz + b.khz + c.khz, victim, plan.rules.clearances.triple)
+  claim is_clear(a.khz + b.khz - c.khz, victim, plan.rules.clearances.triple)
+
+  no_mix_hits(plan, a, b, c, victim)
+  no_mix_hits(plan, a, c, b, victim)
+  no_mix_hits(plan, b, a, c, victim)
+  no_mix_hits(plan, b, c, a, victim)
+  no_mix_hits(plan, c, a, b, victim)
+  no_mix_hits(plan, c, b, a, victim)
+}
+
+proof fn no_mix_hits(plan: Plan, a: Mic, b: Mic, c: Mic, victim: Mic) {
+  require every clash: Clash { not is_clash_of(plan, clash) }
+  claim not is_clash_of(plan, Clash { signal: :triple(:sum, a, b, c), victim })
+  claim not is_clash_of(plan, Clash { signal: :triple(:two_less_one, a, b, c), victim })
+  claim not is_clash_of(plan, Clash { signal: :triple(:one_less_two, a, b, c), victim })
+}
