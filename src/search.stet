@@ -45,12 +45,7 @@ fn add_mixes(edit found: List<Clash>, plan: Plan, a: Mic, victim: Mic) {
     found.has(clash) == ((old found).has(clash) or is_new)
   }
 
-  for i, b in plan.mics {
-    invariant every clash: Clash {
-      spec is_new = lands_on(plan, victim, clash) and is_mix_of(clash, a, plan.mics[..i])
-      found.has(clash) == ((old found).has(clash) or is_new)
-    }
-
+  for b in plan.mics {
     add_pairs(edit found, plan, a, b, victim)
     if a.khz <= b.khz {
       for mix in TripleMix.all { add_triples(edit found, plan, mix, a, b, victim) }

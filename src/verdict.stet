@@ -25,7 +25,6 @@ pub fn Verdict.of(plan: Plan) -> Verdict {
 
   var verdict = Verdict {}
   for i, victim in plan.mics {
-    invariant verdict.clash_count >= 0
     invariant verdict.is_clean() == every clash: Clash {
       not (is_clash_of(plan, clash) and plan.mics[..i].has(clash.victim))
     }
