@@ -47,7 +47,7 @@ type Draft {
 
 pub fn parse(text: Str) -> Plan {
   var draft = Draft {}
-  for index, line in text.trim_prefix("\u{feff}").lines() {
+  for index, line in with_plain_line_ends(text.trim_prefix("\u{feff}")).lines() {
     draft.add_line(index + 1, words_before_comment(line)) catch problem {
       fail InvalidPlan { line_number: index + 1, problem }
     }
@@ -61,6 +61,9 @@ pub fn parse(text: Str) -> Plan {
 
   Plan(draft.mics.map((_, line) => line.mic), Rules { clearances, never_with: draft.never_with() })
 }
+
+// Editors show a lone CR as a line break, so a comment mustn't run past one and hide a microphone.
+fn with_plain_line_ends(text: Str) -> Text { text.replace("\r\n", "\n").replace("\r", "\n") }
 
 // Only a # that begins a word begins a comment, so Vox#1 is a name.
 fn words_before_comment(line: Str) -> List<Str> {

@@ -16,6 +16,11 @@ test "a plan is read, with its comments, tabs, CR LF and byte-order mark" {
     == [Mic { name: "Zoë", khz: 470_000 }, Mic { name: "Vox#1", khz: 606_125, group: "band" }]
 }
 
+test "a comment ends at any kind of line break" {
+  expect parse("{clearances}# Leeds{each("\n", "\r\n", "\r")}mic a 600 MHz").mics.size == 1
+  expect refusal("\r\n\rmike") == (3, :unknown_line)
+}
+
 test "never-together keeps apart every two names on its own line, and no others" {
   mics = "mic a 1 MHz one\nmic b 2 MHz two\nmic c 3 MHz\nmic d 4 MHz\nmic e 5 MHz one\n"
   plan = parse("never-together one two c\nnever-together c d\n{mics}{clearances}")
