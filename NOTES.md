@@ -18,3 +18,17 @@
 5. List order never changes the verdict.
 6. The suggested removal clears as many clashes as it says, and no other single removal clears more.
 7. A plan is listed as wrongly called clean exactly when the old check passes it and it has a clash.
+
+## Other rules
+- A frequency or a clearance is from 1 kHz to 3,000 GHz. A part of a kilohertz is refused, never
+  rounded. A clearance of 0 is refused too, since it would pass a direct hit.
+- A mix that comes to exactly 0 kHz isn't a signal.
+- Each stray counts once for each microphone that it lands on. Two close carriers are one clash.
+- Clashes are listed by the frequency of the microphone that they land on.
+- When removals tie, all of them are named, in order of name.
+- Names are compared exactly, including case. A name can't be both a microphone's and a group's.
+- A plan is refused if it gives a microphone or a clearance twice, or if a `never-together` line has
+  an unknown name, a name twice, or a microphone beside its own group.
+- A `#` begins a comment only at the start of a word.
+- A plan with clearances and no microphones is clean.
+- `compare` reports a plan that it can't read, goes on with the rest, and exits with 2.
