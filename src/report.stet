@@ -39,8 +39,8 @@ fn counts_text(verdict: Verdict) -> Text {
   "{verdict.clash_count.with_noun("clash", "clashes")} ({counts.join(", ")})"
 }
 
-fn removal_line(verdict: Verdict) -> Text? {
-  best = try verdict.best_removal()
+fn removal_line(verdict: Verdict) -> Text {
+  best = verdict.best_removal() else panic("only a clean plan has no best removal")
   choice = if best.names.size > 1 { "any one of " } else { "" }
   cleared = "{best.clears.with_commas()} of {verdict.clash_count.with_commas()}"
   "Best removal: {choice}{best.names.join(", ")}, which clears {cleared}."
@@ -48,8 +48,8 @@ fn removal_line(verdict: Verdict) -> Text? {
 
 pub fn summary(plan: Plan, verdict: Verdict) -> List<Text> {
   mics = plan.mics.size.with_noun("microphone")
-  removal = removal_line(verdict) else return ["Clean: no clashes among {mics}."]
-  ["Not clean: {counts_text(verdict)} among {mics}.", removal]
+  if verdict.is_clean() { return ["Clean: no clashes among {mics}."] }
+  ["Not clean: {counts_text(verdict)} among {mics}.", removal_line(verdict)]
 }
 
 table headline(outcome: Outcome) -> Str {
@@ -66,8 +66,8 @@ table why_missed(kind: Kind) -> Str {
 
 pub fn comparison_lines(name: Str, plan: Plan, comparison: Comparison) -> List<Text> {
   var lines: List<Text> = ["{name}: {headline(comparison.outcome)}"]
-  removal = removal_line(comparison.verdict) else return lines
-  lines.push("  {counts_text(comparison.verdict)}. {removal}")
+  if comparison.verdict.is_clean() { return lines }
+  lines.push("  {counts_text(comparison.verdict)}. {removal_line(comparison.verdict)}")
   if comparison.outcome != :wrongly_clean { return lines }
 
   for kind in Kind.all {
