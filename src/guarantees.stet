@@ -1,5 +1,5 @@
 // The rules in NOTES.md, as claims about the functions that the commands call.
-import ./clash { Clash, Signal }
+import ./clash { Clash, Signal, Term }
 import ./plan { Mic, Plan, Rules }
 import ./search { clashes_on }
 import ./verdict { Verdict, is_clash_of }
@@ -44,6 +44,42 @@ pub proof fn order_never_changes_the_verdict(mics: [Mic], shuffled: [Mic], rules
   claim Verdict.of(Plan(mics, rules)).is_clean() == Verdict.of(Plan(shuffled, rules)).is_clean()
 
   same_mics_same_clashes(Plan(mics, rules), Plan(shuffled, rules))
+}
+
+// These say what a reported clash means on stage. They go by the terms that a report prints, and by
+// none of the program's own tests of nearness.
+
+// A carrier, or a second- or third-order mix of two or three transmitters.
+spec fn is_signal(terms: [Term]) -> Bool {
+  match terms {
+    [a] => a.factor == 1
+    [a, b] => a.factor != 0 and b.factor != 0 and a.factor.abs() + b.factor.abs() <= 3
+    [a, b, c] => a.factor.abs() == 1 and b.factor.abs() == 1 and c.factor.abs() == 1
+    else => false
+  }
+}
+
+pub proof fn a_reported_clash_is_nearer_than_its_clearance(plan: Plan, victim: Mic, clash: Clash) {
+  require clashes_on(plan, victim).has(clash)
+
+  spec terms = clash.signal.terms()
+  spec stray = terms.sum(term => term.factor * term.mic.khz)
+  spec gap = max(stray - victim.khz, victim.khz - stray)
+  spec kind = clash.signal.kind()
+  spec clearances = plan.rules.clearances
+  claim is_signal(terms) and stray > 0 and clash.gap() == gap
+  claim if terms.size == 1 { kind == :spacing and gap < clearances.spacing }
+  claim if terms.size == 2 { kind == :pair and gap < clearances.pair }
+  claim if terms.size == 3 { kind == :triple and gap < clearances.triple }
+}
+
+pub proof fn a_reported_clash_blames_its_sources_and_victim(plan: Plan, victim: Mic, clash: Clash) {
+  require clashes_on(plan, victim).has(clash)
+
+  spec sources = clash.signal.terms().map(term => term.mic)
+  claim clash.victim == victim and clash.mics() == sources + [victim]
+  claim every source in sources { plan.mics.has(source) }
+  claim clash.mics().all_distinct(mic => mic.name)
 }
 
 // The rest say what a clean verdict means on stage. They spell out the arithmetic, for microphones
