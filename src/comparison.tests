@@ -17,7 +17,7 @@ test "a plan is wrongly clean when the old check passes it and the model doesn't
 // missed.
 test "with no rounding or groups, the C code misses triples and nothing else" (show: Show) {
   packs = show.packs.map(pack => Pack { ..pack, act: :everyone })
-  text = Show { ..show, packs, has_spare: false }.text()
+  text = Show { ..show, packs, apart: [] }.text()
   comparison = Comparison.of(plan_file.parse(text.replace(" kHz", "00 kHz")))
   findings = comparison.verdict.findings
   expect comparison.outcome != :false_alarm

@@ -1,4 +1,5 @@
 // Generated shows, and a slow model of their clashes that calls none of the program's code.
+import random
 
 // A narrow band makes near misses common, and lets every kind of mix land on a microphone.
 pub type Channel = Int where 1 <= it <= 60
@@ -7,8 +8,63 @@ pub type Act = everyone | support | headliner | encore
 pub data Pack { khz: Channel, act: Act }
 pub type Packs = List<Pack> where it.size <= 7
 
-// The support is never on with the headliner. With `has_spare`, nor is pack 0 with pack 1.
-pub data Show { packs: Packs, has_spare: Bool, spacing: Width, pair: Width, triple: Width }
+// A name on a never-together line.
+pub type Name = pack(PackNumber) | act(Act)
+pub type PackNumber = Int where 0 <= it < 7
+pub type Apart = List<List<Name>> where it.size <= 4
+
+// `apart` may hold any names. The show's plan has just those that a plan may have.
+pub data Show { packs: Packs, apart: Apart, spacing: Width, pair: Width, triple: Width }
+
+// Generated shows lean toward few packs on the lowest channels, so this one fills the band.
+pub fn full_show(seed: u32) -> Show {
+  var rng = random.new(seed)
+  packs = List.filled_by(7, _ => Pack { khz: 1 + rng.below(60), act: Act.all[rng.below(4)] })
+  apart = List.filled_by(rng.below(4), _ => List.filled_by(2 + rng.below(3), _ => {
+    if rng.below(2) == 0 { Name.pack(rng.below(7)) } else { Name.act(Act.all[1 + rng.below(3)]) }
+  }))
+
+  widths = List.filled_by(3, _ => 1 + rng.below(4))
+  Show { packs, apart, spacing: widths[0], pair: widths[1], triple: widths[2] }
+}
+
+fn Name.word(self) -> Text {
+  match self {
+    :pack(number) => "m{number}"
+    :act(act) => act.name
+  }
+}
+
+pub fn never_together_line(names: [Name]) -> Text {
+  "never-together {names.map(name => name.word()).join(" ")}"
+}
+
+fn Show.packs_named(self, name: Name) -> List<Int> {
+  List.filled_by(@packs.size, number => number).filter(number => match name {
+    :pack(named) => number == named
+    :act(act) => act != :everyone and @packs[number].act == act
+  })
+}
+
+// Each name has to stand for some packs, and no pack can be named twice, even through its act.
+pub fn Show.allows(self, names: [Name]) -> Bool {
+  named = names.flat_map(name => @packs_named(name))
+  names.all(name => not @packs_named(name).is_empty()) and Set.of(named).size == named.size
+}
+
+fn Show.never_together(self) -> List<List<Name>> {
+  var lines = List<List<Name>>()
+  for names in @apart {
+    var line = List<Name>()
+    for name in names {
+      if @allows(line + [name]) { line.push(name) }
+    }
+
+    if line.size >= 2 { lines.push(line) }
+  }
+
+  lines
+}
 
 // Returns the show as the lines of a plan, in which pack N is named mN.
 pub fn Show.lines(self) -> List<Text> {
@@ -23,20 +79,16 @@ pub fn Show.lines(self) -> List<Text> {
     lines.push("mic m{index} {pack.khz} kHz {group}")
   }
 
-  if @packs.any(pack => pack.act == :support) and @packs.any(pack => pack.act == :headliner) {
-    lines.push("never-together support headliner")
-  }
-
-  if @has_spare and @packs.size >= 2 { lines.push("never-together m0 m1") }
-  lines
+  lines + @never_together().map(names => never_together_line(names))
 }
 
 pub fn Show.text(self) -> Text { @lines().join("\n") }
 
-fn Show.are_on_together(self, packs: [Int]) -> Bool {
-  acts = packs.map(index => @packs[index].act)
-  not (acts.has(:support) and acts.has(:headliner))
-    and not (@has_spare and packs.has(0) and packs.has(1))
+// Of the names on one line, at most one is ever on.
+pub fn Show.are_on_together(self, packs: [Int]) -> Bool {
+  @never_together().all(names => {
+    names.count(name => @packs_named(name).any(number => packs.has(number))) <= 1
+  })
 }
 
 // A clash, with a factor for each pack in the show. Those that take no part have 0.
@@ -66,7 +118,7 @@ pub fn Show.hits(self) -> List<Hit> {
     }
 
     for victim, pack in @packs {
-      if signal <= 0 or sources.has(victim) or not @are_on_together(sources + [victim]) { continue }
+      if signal <= 0 or sources.has(victim) { continue }
       gap = (signal - pack.khz).abs()
       is_hit = match sources {
         // Two close carriers are one clash, which lands on the higher.
@@ -75,7 +127,7 @@ pub fn Show.hits(self) -> List<Hit> {
         else => gap < @triple
       }
 
-      if is_hit { hits.push(Hit { factors, victim }) }
+      if is_hit and @are_on_together(sources + [victim]) { hits.push(Hit { factors, victim }) }
     }
   }
 

@@ -1,3 +1,5 @@
+import ./model { Name, Pack, Show, full_show, never_together_line }
+
 const clearances = "clearance spacing 300 kHz\nclearance pair 100 kHz\nclearance triple 0.05 MHz\n"
 
 // Returns what's wrong with these lines, which are put before the clearances.
@@ -29,6 +31,57 @@ test "never-together keeps apart every two names on its own line, and no others"
   })
 
   expect partners == ["de", "d", "", "abe", "ad"]
+}
+
+// Returns true if the plan lets just those packs meet that the model has on together.
+fn meets_as_modeled(plan: Plan, show: Show) -> Bool {
+  mics = plan.mics.sorted_by(mic => mic.name[..])
+  for i, a in mics {
+    for j, b in mics {
+      if plan.rules.can_meet(a, b) != (i != j and show.are_on_together([i, j])) { return false }
+    }
+  }
+
+  mics.size == show.packs.size
+}
+
+test "any never-together lines keep apart just those that they name" (drawn: Show, seed: u32) {
+  show = each(drawn, full_show(seed))
+  expect meets_as_modeled(parse(show.text()), show)
+}
+
+test "every line of up to four names is read as the model reads it, or else refused" {
+  packs = [
+    Pack { khz: 1, act: :support },
+    Pack { khz: 2, act: :support },
+    Pack { khz: 3, act: :headliner },
+    Pack { khz: 4, act: :everyone },
+  ]
+
+  // There's no m4, and no encore.
+  names = [
+    Name.pack(0),
+    :pack(2),
+    :pack(3),
+    :pack(4),
+    :act(:support),
+    :act(:headliner),
+    :act(:encore),
+  ]
+  bare = Show { packs, apart: [], spacing: 1, pair: 1, triple: 1 }
+  var lines: List<List<Name>> = [[]]
+  for size in 1..=4 {
+    lines = lines.flat_map(line => names.map(name => line + [name]))
+    for line in lines {
+      is_valid = size >= 2 and bare.allows(line)
+      plan = parse("{bare.text()}\n{never_together_line(line)}") catch e {
+        expect not is_valid and e.line_number == 8
+        continue
+      }
+
+      expect is_valid and meets_as_modeled(plan, Show { ..bare, apart: [line] })
+    }
+  }
 }
 
 test "a line that can't be understood is refused, and never skipped" {

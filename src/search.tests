@@ -1,5 +1,4 @@
-import random
-import ./model { Act, Hit, Pack, Show }
+import ./model { Hit, Show, full_show }
 import ./plan_file
 
 fn number_of(mic: Mic) -> Int { mic.name[1..].to_int() else panic("packs are named mN") }
@@ -20,12 +19,9 @@ test "the search finds the model's clashes, each once" (show: Show) {
   expect found_hits(show) == show.hits()
 }
 
-// Generated shows lean toward few packs on the lowest channels, so these fill the band.
 test "the same goes for full shows" {
-  var rng = random.new(1)
-  for _ in 0..200 {
-    packs = List.filled_by(7, _ => Pack { khz: 1 + rng.below(60), act: Act.all[rng.below(4)] })
-    show = Show { packs, has_spare: rng.below(2) == 0, spacing: 4, pair: 3, triple: 2 }
+  for seed in 0..300 {
+    show = full_show(u32(seed))
     expect found_hits(show) == show.hits()
   }
 }

@@ -1,10 +1,11 @@
 import random
-import ./model { Show }
+import ./model { Show, full_show }
 import ./plan_file
 
 fn verdict_of(lines: [Text]) -> Verdict { Verdict.of(plan_file.parse(lines.join("\n"))) }
 
-test "the counts are the model's" (show: Show) {
+test "the counts are the model's" (drawn: Show, seed: u32) {
+  show = each(drawn, full_show(seed))
   verdict = verdict_of(show.lines())
   hits = show.hits()
   expect verdict.clash_count == hits.size and verdict.is_clean() == hits.is_empty()
@@ -14,7 +15,11 @@ test "the counts are the model's" (show: Show) {
   }
 }
 
-test "the best removal is the best of trying each one, and none adds a clash" (show: Show) {
+test "the best removal is the best of trying each one, and none adds a clash" (
+  drawn: Show,
+  seed: u32,
+) {
+  show = each(drawn, full_show(seed))
   plan = plan_file.parse(show.text())
   verdict = Verdict.of(plan)
   cleared = plan.mics.map(mic => {
@@ -32,13 +37,15 @@ test "the best removal is the best of trying each one, and none adds a clash" (s
     == cleared.filter(((_, count)) => count == best.clears).map(((name, _)) => name).sorted()
 }
 
-test "shuffling a plan's lines changes nothing" (show: Show, seed: u32) {
+test "shuffling a plan's lines changes nothing" (drawn: Show, seed: u32) {
+  show = each(drawn, full_show(seed))
   var lines = show.lines(), rng = random.new(seed)
   rng.shuffle(edit lines)
   expect verdict_of(lines) == verdict_of(show.lines())
 }
 
-test "a kind's example is its closest clash" (show: Show) {
+test "a kind's example is its closest clash" (drawn: Show, seed: u32) {
+  show = each(drawn, full_show(seed))
   plan = plan_file.parse(show.text())
   findings = Verdict.of(plan).findings
   for clash in plan.mics.flat_map(victim => search.clashes_on(plan, victim)) {
