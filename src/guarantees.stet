@@ -40,7 +40,7 @@ proof fn same_mics_same_clashes(one: Plan, other: Plan) {
 }
 
 pub proof fn order_never_changes_the_verdict(mics: [Mic], shuffled: [Mic], rules: Rules) {
-  require is_permutation(mics, shuffled)
+  require mics.all_distinct(mic => mic.name), is_permutation(mics, shuffled)
   claim Verdict.of(Plan(mics, rules)).is_clean() == Verdict.of(Plan(shuffled, rules)).is_clean()
 
   same_mics_same_clashes(Plan(mics, rules), Plan(shuffled, rules))

@@ -42,8 +42,10 @@ pub fn Rules.can_four_meet(self, a: Mic, b: Mic, c: Mic, d: Mic) -> Bool {
 // report doesn't depend on the order they were listed in.
 pub type Plan { pub readonly mics: List<Mic>, pub readonly rules: Rules }
   claim every i in 0..@mics.size, j in i..@mics.size { @mics[i].khz <= @mics[j].khz }
+  claim @mics.all_distinct(mic => mic.name)
 
 pub fn Plan.new(mics: [Mic], rules: Rules) -> Plan {
+  proved require mics.all_distinct(mic => mic.name)
   claim is_permutation(result.mics, mics) and identical(result.rules, rules)
 
   Plan { mics: mics.sorted_by(mic => (mic.khz, mic.name[..])), rules }

@@ -44,6 +44,7 @@ type Draft {
   mics: Map<Text, MicLine> = Map(),
   never_together: List<NeverTogetherLine> = [],
 }
+  claim every name, line in @mics { line.mic.name == name }
 
 pub fn parse(text: Str) -> Plan {
   var draft = Draft {}
