@@ -82,6 +82,20 @@ pub proof fn a_reported_clash_blames_its_sources_and_victim(plan: Plan, victim: 
   claim clash.mics().all_distinct(mic => mic.name)
 }
 
+// Two clashes with the same terms, such as A + B and B + A, would count one stray twice.
+pub proof fn a_stray_has_only_one_spelling(plan: Plan, victim: Mic, one: Clash, other: Clash) {
+  require clashes_on(plan, victim).has(one), clashes_on(plan, victim).has(other)
+  require is_permutation(one.signal.terms(), other.signal.terms())
+  claim one == other
+}
+
+pub proof fn two_close_carriers_are_one_clash(plan: Plan, a: Mic, b: Mic) {
+  require plan.mics.has(a), plan.mics.has(b), plan.rules.can_meet(a, b)
+  require (a.khz - b.khz).abs() < plan.rules.clearances.spacing
+  claim clashes_on(plan, b).has(Clash { signal: :carrier(a), victim: b })
+    != clashes_on(plan, a).has(Clash { signal: :carrier(b), victim: a })
+}
+
 // The rest say what a clean verdict means on stage. They spell out the arithmetic, for microphones
 // in any order, so they'd catch a missing mix or a spelling that's wrongly skipped as a repeat.
 

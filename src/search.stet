@@ -11,11 +11,17 @@ pub fn clashes_on(plan: Plan, victim: Mic) -> List<Clash> {
   // Nothing is missed, and nothing is made up.
   claim every clash: Clash { result.has(clash) == lands_on(plan, victim, clash) }
 
+  // Nothing is repeated.
+  claim every clash: Clash { result.count_of(clash) == Int(lands_on(plan, victim, clash)) }
+
   var found = List<Clash>()
   for i, a in plan.mics {
     invariant every clash: Clash {
-      found.has(clash) == (lands_on(plan, victim, clash) and plan.mics[..i].has(first_of(clash)))
+      found.count_of(clash)
+        == Int(lands_on(plan, victim, clash) and plan.mics[..i].has(first_of(clash)))
     }
+
+    prove not plan.mics[..i].has(a)
 
     keep_if_clash(edit found, plan, Clash { signal: :carrier(a), victim })
     add_mixes(edit found, plan, a, victim)
@@ -42,10 +48,17 @@ fn add_mixes(edit found: List<Clash>, plan: Plan, a: Mic, victim: Mic) {
   proved require plan.mics.has(a)
   claim every clash: Clash {
     spec is_new = lands_on(plan, victim, clash) and is_mix_of(clash, a, plan.mics)
-    found.has(clash) == ((old found).has(clash) or is_new)
+    found.count_of(clash) == (old found).count_of(clash) + Int(is_new)
   }
 
-  for b in plan.mics {
+  for i, b in plan.mics {
+    invariant every clash: Clash {
+      spec is_new = lands_on(plan, victim, clash) and is_mix_of(clash, a, plan.mics[..i])
+      found.count_of(clash) == (old found).count_of(clash) + Int(is_new)
+    }
+
+    prove not plan.mics[..i].has(b)
+
     add_pairs(edit found, plan, a, b, victim)
     if a.khz <= b.khz {
       for mix in TripleMix.all { add_triples(edit found, plan, mix, a, b, victim) }
@@ -56,7 +69,7 @@ fn add_mixes(edit found: List<Clash>, plan: Plan, a: Mic, victim: Mic) {
 fn keep_if_clash(edit found: List<Clash>, plan: Plan, take clash: Clash) {
   claim every other: Clash {
     spec is_new = other == old clash and other.breaks(plan.rules)
-    found.has(other) == ((old found).has(other) or is_new)
+    found.count_of(other) == (old found).count_of(other) + Int(is_new)
   }
 
   if clash.breaks(plan.rules) { found.push(clash) }
@@ -65,7 +78,8 @@ fn keep_if_clash(edit found: List<Clash>, plan: Plan, take clash: Clash) {
 fn add_pairs(edit found: List<Clash>, plan: Plan, a: Mic, b: Mic, victim: Mic) {
   claim every clash: Clash {
     spec is_tried = clash.victim == victim and clash.signal is :pair(_, x, y) and (x, y) == (a, b)
-    found.has(clash) == ((old found).has(clash) or (is_tried and clash.breaks(plan.rules)))
+    found.count_of(clash)
+      == (old found).count_of(clash) + Int(is_tried and clash.breaks(plan.rules))
   }
 
   for mix in PairMix.all {
@@ -83,11 +97,24 @@ fn add_triples(edit found: List<Clash>, plan: Plan, mix: TripleMix, a: Mic, b: M
       and clash.signal is :triple(m, x, y, c)
       and (m, x, y) == (mix, a, b)
       and plan.mics.has(c)
-    found.has(clash) == ((old found).has(clash) or (is_tried and clash.breaks(plan.rules)))
+    found.count_of(clash)
+      == (old found).count_of(clash) + Int(is_tried and clash.breaks(plan.rules))
   }
 
   direct_hit = mix.c * (victim.khz - mix.a_and_b * (a.khz + b.khz))
-  for c in mics_near(plan, direct_hit, plan.rules.clearances.triple) {
+  near = mics_near(plan, direct_hit, plan.rules.clearances.triple)
+  for i, c in near {
+    invariant every clash: Clash {
+      spec is_tried = clash.victim == victim
+        and clash.signal is :triple(m, x, y, z)
+        and (m, x, y) == (mix, a, b)
+        and near[..i].has(z)
+      found.count_of(clash)
+        == (old found).count_of(clash) + Int(is_tried and clash.breaks(plan.rules))
+    }
+
+    prove not near[..i].has(c)
+
     keep_if_clash(edit found, plan, Clash { signal: :triple(mix, a, b, c), victim })
   }
 }
@@ -96,6 +123,8 @@ fn mics_near(plan: Plan, khz: Int, distance: Int) -> [Mic] {
   claim every mic: Mic {
     result.has(mic) == (plan.mics.has(mic) and khz - distance < mic.khz < khz + distance)
   }
+
+  claim result.all_distinct(mic => mic.name)
 
   start = plan.mics.partition_point(mic => mic.khz <= khz - distance)
   prove plan.mics.is_partitioned(mic => mic.khz <= khz - distance)
