@@ -11,7 +11,19 @@ pub type Verdict {
   pub readonly findings: Map<Kind, Finding> = Map(),
   // How many clashes each microphone takes part in, as a source or as the victim.
   blame: Map<Text, Int> = Map(),
+  // The clashes that have been summed up. There can be millions, so only proofs keep them.
+  pub readonly clashes: ProofOnly<List<Clash>> = proof_only([]),
 }
+  claim @clash_count == @clashes.size
+  claim every kind: Kind {
+    (@findings.get(kind)?.count else 0) == @clashes.count(clash => clash.signal.kind() == kind)
+  }
+  claim every kind, finding in @findings {
+    @clashes.has(finding.closest) and finding.closest.signal.kind() == kind
+  }
+  claim every clash in @clashes {
+    @findings.get(clash.signal.kind()) is some(finding) and finding.closest.gap() <= clash.gap()
+  }
 
 // Removing any one of these microphones clears this many clashes.
 pub data Removal { names: List<Text>, clears: Int }
@@ -23,22 +35,37 @@ pub spec fn is_clash_of(plan: Plan, clash: Clash) -> Bool {
 pub fn Verdict.of(plan: Plan) -> Verdict {
   claim result.is_clean() == every clash: Clash { not is_clash_of(plan, clash) }
 
-  var verdict = Verdict {}
-  for i, victim in plan.mics {
-    invariant verdict.is_clean() == every clash: Clash {
-      not (is_clash_of(plan, clash) and plan.mics[..i].has(clash.victim))
-    }
-
-    clashes = search.clashes_on(plan, victim)
-    prove if clashes.first() is some(first) { is_clash_of(plan, first) and first.victim == victim }
-    verdict.clash_count += clashes.size
-    for clash in clashes { verdict.tally(clash) }
+  // It sums up each of the plan's clashes once, and nothing else.
+  claim every clash: Clash {
+    result.clashes.count_of(clash) == Int(is_clash_of(plan, clash))
   }
 
+  var verdict = Verdict {}
+  for i, victim in plan.mics {
+    invariant every clash: Clash {
+      spec is_done = is_clash_of(plan, clash) and plan.mics[..i].has(clash.victim)
+      verdict.clashes.count_of(clash) == Int(is_done)
+    }
+
+    prove not plan.mics[..i].has(victim)
+    spec earlier = verdict.clashes
+    clashes = search.clashes_on(plan, victim)
+    for j, clash in clashes {
+      invariant verdict.clashes == earlier + clashes[..j]
+
+      verdict.tally(clash)
+    }
+  }
+
+  prove if verdict.clashes.first() is some(first) { is_clash_of(plan, first) }
   verdict
 }
 
 fn Verdict.tally(edit self, clash: Clash) {
+  claim @clashes == old @clashes + [clash]
+
+  @clashes = proof_only(@clashes + [clash])
+  @clash_count += 1
   for mic in clash.mics() { @blame.increment(mic.name) }
 
   kind = clash.signal.kind()

@@ -41,7 +41,9 @@ test "shuffling a plan's lines changes nothing" (drawn: Show, seed: u32) {
   show = each(drawn, full_show(seed))
   var lines = show.lines(), rng = random.new(seed)
   rng.shuffle(edit lines)
-  expect verdict_of(lines) == verdict_of(show.lines())
+  (shuffled, verdict) = (verdict_of(lines), verdict_of(show.lines()))
+  expect shuffled.clash_count == verdict.clash_count
+  expect shuffled.findings == verdict.findings and shuffled.blame == verdict.blame
 }
 
 test "a kind's example is its closest clash" (drawn: Show, seed: u32) {
