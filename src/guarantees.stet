@@ -2,7 +2,7 @@
 import ./clash { Clash, Signal, Term }
 import ./plan { Mic, Plan, Rules }
 import ./search { clashes_on }
-import ./verdict { Verdict, is_clash_of }
+import ./verdict { Verdict, blames, is_clash_of, times_blamed }
 
 // Is this name the microphone's own, or its group's?
 spec fn answers_to(mic: Mic, name: Text) -> Bool { mic.name == name or mic.group == name }
@@ -31,6 +31,37 @@ pub proof fn a_removal_clears_its_own_clashes_and_creates_none(
 ) {
   claim is_clash_of(plan.without(name), clash)
     == (is_clash_of(plan, clash) and clash.mics().all(mic => mic.name != name))
+}
+
+// How many fewer clashes a second check counts, once this microphone has been removed.
+fn cleared_by(plan: Plan, name: Str) -> Int {
+  Verdict.of(plan).clash_count - Verdict.of(plan.without(name)).clash_count
+}
+
+proof fn a_removal_clears_its_blame(plan: Plan, name: Text) {
+  claim cleared_by(plan, name) == times_blamed(Verdict.of(plan).clashes, name)
+
+  spec kept = Verdict.of(plan).clashes.filter(clash => not blames(clash, name))
+  spec left = Verdict.of(plan.without(name)).clashes
+  prove every clash: Clash { left.count_of(clash) == kept.count_of(clash) } by {
+    a_removal_clears_its_own_clashes_and_creates_none(plan, name, clash)
+  }
+
+  prove is_permutation(left, kept)
+}
+
+// Each removal that's named clears as many as it says. Any other clears fewer.
+pub proof fn the_best_removal_clears_the_most(plan: Plan, name: Text) {
+  claim (Verdict.of(plan).best_removal() is none) == Verdict.of(plan).is_clean()
+  claim if Verdict.of(plan).best_removal() is some(best) {
+    if best.names.has(name) {
+      plan.mics.any(mic => mic.name == name) and cleared_by(plan, name) == best.clears
+    } else {
+      cleared_by(plan, name) < best.clears
+    }
+  }
+
+  a_removal_clears_its_blame(plan, name)
 }
 
 proof fn same_mics_same_clashes(one: Plan, other: Plan) {

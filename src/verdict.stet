@@ -1,6 +1,6 @@
 // Sums up a plan's clashes, and works out which single removal clears the most.
 import ./clash { Clash, Kind }
-import ./plan { Plan }
+import ./plan { Mic, Plan }
 import ./search
 
 // The clashes of one kind, with the one that lands nearest its victim as an example.
@@ -24,12 +24,20 @@ pub type Verdict {
   claim every clash in @clashes {
     @findings.get(clash.signal.kind()) is some(finding) and finding.closest.gap() <= clash.gap()
   }
+  claim every name: Text { (@blame.get(name) else 0) == times_blamed(@clashes, name) }
+  claim every _, count in @blame { count > 0 }
 
 // Removing any one of these microphones clears this many clashes.
 pub data Removal { names: List<Text>, clears: Int }
 
 pub spec fn is_clash_of(plan: Plan, clash: Clash) -> Bool {
   plan.mics.has(clash.victim) and search.lands_on(plan, clash.victim, clash)
+}
+
+pub spec fn blames(clash: Clash, name: Text) -> Bool { clash.mics().any(mic => mic.name == name) }
+
+pub spec fn times_blamed(clashes: [Clash], name: Text) -> Int {
+  clashes.count(clash => blames(clash, name))
 }
 
 pub fn Verdict.of(plan: Plan) -> Verdict {
@@ -62,11 +70,12 @@ pub fn Verdict.of(plan: Plan) -> Verdict {
 }
 
 fn Verdict.tally(edit self, clash: Clash) {
+  proved require clash.mics().all_distinct(mic => mic.name)
   claim @clashes == old @clashes + [clash]
 
   @clashes = proof_only(@clashes + [clash])
   @clash_count += 1
-  for mic in clash.mics() { @blame.increment(mic.name) }
+  add_blame(edit @blame, clash.mics())
 
   kind = clash.signal.kind()
   edit finding = @findings.get_or_insert_by(kind, () => Finding { count: 0, closest: clash })
@@ -74,10 +83,35 @@ fn Verdict.tally(edit self, clash: Clash) {
   if clash.gap() < finding.closest.gap() { finding.closest = clash }
 }
 
+fn add_blame(edit blame: Map<Text, Int>, mics: [Mic]) {
+  proved require mics.all_distinct(mic => mic.name)
+  proved require every _, count in blame { 0 < count < Int.max_value() }
+  claim every name: Text {
+    (blame.get(name) else 0)
+      == ((old blame).get(name) else 0) + Int(mics.any(mic => mic.name == name))
+  }
+
+  claim every _, count in blame { count > 0 }
+
+  for mic in mics { blame.increment(mic.name) }
+}
+
 pub fn Verdict.is_clean(self) -> Bool { @clash_count == 0 }
 
 // Returns none for a clean plan. Every microphone that ties is named, so no order picks a winner.
 pub fn Verdict.best_removal(self) -> Removal? {
+  claim (result is none) == @is_clean()
+  claim if result is some(best) { best.clears > 0 and not best.names.is_empty() }
+  claim if result is some(best) {
+    every name: Text {
+      times_blamed(@clashes, name) <= best.clears
+        and best.names.has(name) == (times_blamed(@clashes, name) == best.clears)
+    }
+  }
+
+  claim if result is some(best) { best.names.strictly_sorted((a, b) => a < b) }
+
+  prove if @clashes.first() is some(first) { times_blamed(@clashes, first.victim.name) > 0 }
   clears = try @blame.values().max()
   Removal { names: @blame.filter((_, count) => count == clears).keys().sorted(), clears }
 }
