@@ -1,5 +1,5 @@
 // The rules in NOTES.md, as claims about the functions that the commands call.
-import ./clash { Clash, Signal, Term }
+import ./clash { Clash, Kind, Signal, Term }
 import ./plan { Mic, Plan, Rules }
 import ./search { clashes_on }
 import ./verdict { Verdict, blames, is_clash_of, times_blamed }
@@ -64,17 +64,67 @@ pub proof fn the_best_removal_clears_the_most(plan: Plan, name: Text) {
   a_removal_clears_its_blame(plan, name)
 }
 
-proof fn same_mics_same_clashes(one: Plan, other: Plan) {
-  require identical(one.rules, other.rules),
-    every mic: Mic { one.mics.has(mic) == other.mics.has(mic) }
-  claim every clash: Clash { is_clash_of(one, clash) == is_clash_of(other, clash) }
+// The plans differ only in how they were written down.
+spec fn are_alike(one: Plan, other: Plan) -> Bool {
+  one.rules.clearances == other.rules.clearances
+    and (every mic: Mic { one.mics.has(mic) == other.mics.has(mic) })
+    and every a: Mic, b: Mic { one.rules.can_meet(a, b) == other.rules.can_meet(a, b) }
+}
+
+// The verdicts agree on all that the summary of a check prints.
+spec fn agree(one: Verdict, other: Verdict) -> Bool {
+  one.is_clean() == other.is_clean() and one.clash_count == other.clash_count and every kind: Kind {
+    one.findings.get(kind)?.count == other.findings.get(kind)?.count
+  }
+}
+
+proof fn alike_plans_have_the_same_clashes(one: Plan, other: Plan) {
+  require are_alike(one, other)
+  claim is_permutation(Verdict.of(one).clashes, Verdict.of(other).clashes)
+
+  prove every clash: Clash { is_clash_of(one, clash) == is_clash_of(other, clash) }
+}
+
+proof fn same_clashes_same_verdict(one: Verdict, other: Verdict) {
+  require is_permutation(one.clashes, other.clashes)
+  claim agree(one, other)
+  claim one.best_removal() == other.best_removal()
+
+  prove every name: Text {
+    times_blamed(one.clashes, name) == times_blamed(other.clashes, name)
+  }
+
+  if one.best_removal() is some(a) and other.best_removal() is some(b) {
+    prove times_blamed(one.clashes, a.names[0]) == a.clears
+    prove times_blamed(other.clashes, b.names[0]) == b.clears
+    prove a.clears == b.clears
+    prove every name in a.names { b.names.has(name) }
+    prove every name in b.names { a.names.has(name) }
+    same_members_sorted(a.names, b.names, (x, y) => x < y)
+  }
 }
 
 pub proof fn order_never_changes_the_verdict(mics: [Mic], shuffled: [Mic], rules: Rules) {
   require mics.all_distinct(mic => mic.name), is_permutation(mics, shuffled)
-  claim Verdict.of(Plan(mics, rules)).is_clean() == Verdict.of(Plan(shuffled, rules)).is_clean()
 
-  same_mics_same_clashes(Plan(mics, rules), Plan(shuffled, rules))
+  spec one = Verdict.of(Plan(mics, rules))
+  spec other = Verdict.of(Plan(shuffled, rules))
+  claim agree(one, other) and one.best_removal() == other.best_removal()
+
+  alike_plans_have_the_same_clashes(Plan(mics, rules), Plan(shuffled, rules))
+  same_clashes_same_verdict(one, other)
+}
+
+// A report goes through the microphones in this order.
+pub proof fn order_never_changes_the_plan(mics: [Mic], shuffled: [Mic], rules: Rules) {
+  require mics.all_distinct(mic => mic.name), is_permutation(mics, shuffled)
+  claim Plan(mics, rules).mics == Plan(shuffled, rules).mics
+
+  permutation_sorted(
+    Plan(mics, rules).mics,
+    Plan(shuffled, rules).mics,
+    (a, b) => (a.khz, a.name[..]) < (b.khz, b.name[..]),
+  )
 }
 
 // These say what a reported clash means on stage. They go by the terms that a report prints, and by
