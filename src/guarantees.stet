@@ -1,6 +1,8 @@
 // The rules in NOTES.md, as claims about the functions that the commands call.
 import ./clash { Clash, Kind, Signal, Term }
 import ./plan { Mic, Plan, Rules }
+import ./plan_file { from_words }
+import ./plan_format
 import ./search { clashes_on }
 import ./verdict { Verdict, blames, is_clash_of, times_blamed }
 
@@ -22,6 +24,19 @@ pub proof fn those_kept_apart_are_never_blamed_together(plan: Plan, victim: Mic)
 pub proof fn only_those_kept_apart_are_let_off(rules: Rules, a: Mic, b: Mic) {
   require a.name != b.name, not are_kept_apart(rules, a, b), not are_kept_apart(rules, b, a)
   claim rules.can_meet(a, b)
+}
+
+// Does one of these lines name both microphones, or their groups?
+spec fn are_listed_apart(lines: [List<Str>], a: Mic, b: Mic) -> Bool {
+  any one in [a.name, a.group else a.name], other in [b.name, b.group else b.name] {
+    lines.any(words => plan_format.keeps_apart(words, one, other))
+  }
+}
+
+pub proof fn the_lines_say_who_can_meet(lines: [List<Str>], a: Mic, b: Mic) {
+  claim if from_words(lines) returns plan {
+    plan.rules.can_meet(a, b) == (a.name != b.name and not are_listed_apart(lines, a, b))
+  }
 }
 
 pub proof fn a_removal_clears_its_own_clashes_and_creates_none(

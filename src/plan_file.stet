@@ -1,6 +1,7 @@
 // Reads a saved plan. README.md describes the format. The lines may come in any order.
 import ./frequency { Khz }
 import ./plan { Clearances, Mic, Plan, Rules }
+import ./plan_format { keeps_apart }
 
 pub type Problem =
   | unknown_line
@@ -45,11 +46,42 @@ type Draft {
   never_together: List<NeverTogetherLine> = [],
 }
   claim every name, line in @mics { line.mic.name == name }
+  claim every line in @never_together { line.names.all_distinct(name => name) }
+
+spec fn Draft.keeps_apart(self, one: Text, other: Text) -> Bool {
+  @never_together.any(line => are_two_of(line.names, one, other))
+}
+
+spec fn are_two_of(names: [Text], one: Text, other: Text) -> Bool {
+  one != other and names.has(one) and names.has(other)
+}
+
+spec fn has_pair(never_with: Map<Text, Set<Text>>, one: Text, other: Text) -> Bool {
+  (never_with.get(one) is some(names) and names.has(other))
+    or (never_with.get(other) is some(others) and others.has(one))
+}
 
 pub fn parse(text: Str) -> Plan {
+  plain = with_plain_line_ends(text.trim_prefix("\u{feff}"))
+  from_words(plain.lines().map(line => words_before_comment(line)))
+}
+
+// Makes a plan from the words of each line.
+pub fn from_words(lines: [List<Str>]) -> Plan {
+  claim if succeeds {
+    every one: Text, other: Text {
+      has_pair(result.rules.never_with, one, other)
+        == lines.any(words => keeps_apart(words, one, other))
+    }
+  }
+
   var draft = Draft {}
-  for index, line in with_plain_line_ends(text.trim_prefix("\u{feff}")).lines() {
-    draft.add_line(index + 1, words_before_comment(line)) catch problem {
+  for index, words in lines {
+    invariant every one: Text, other: Text {
+      draft.keeps_apart(one, other) == lines[..index].any(done => keeps_apart(done, one, other))
+    }
+
+    draft.add_line(index + 1, words) catch problem {
       fail InvalidPlan { line_number: index + 1, problem }
     }
   }
@@ -74,6 +106,13 @@ fn words_before_comment(line: Str) -> List<Str> {
 }
 
 fn Draft.add_line(edit self, line_number: Int, words: [Str]) {
+  claim if succeeds {
+    every one: Text, other: Text {
+      @keeps_apart(one, other)
+        == ((old self).keeps_apart(one, other) or keeps_apart(words, one, other))
+    }
+  }
+
   if words.any(word => word.chars.any(char => char.is_unsafe_to_print())) {
     fail Problem.unprintable
   }
@@ -110,6 +149,13 @@ fn Draft.add_mic(edit self, line_number: Int, words: [Str]) {
 }
 
 fn Draft.add_never_together(edit self, line_number: Int, words: [Str]) {
+  claim if succeeds {
+    every one: Text, other: Text {
+      spec is_new = one != other and words.has(one) and words.has(other)
+      @keeps_apart(one, other) == ((old self).keeps_apart(one, other) or is_new)
+    }
+  }
+
   if words.size < 2 { fail Problem.bad_never_together_line }
 
   var names = List<Text>()
@@ -141,10 +187,25 @@ fn Draft.groups(self) -> Set<Text> {
 }
 
 fn Draft.never_with(self) -> Map<Text, Set<Text>> {
+  claim if succeeds {
+    every one: Text, other: Text { has_pair(result, one, other) == @keeps_apart(one, other) }
+  }
+
   groups = @groups()
   var never_with = Map<Text, Set<Text>>()
-  for line in @never_together {
+  for done, line in @never_together {
+    invariant every one: Text, other: Text {
+      spec is_listed = @never_together[..done].any(seen => are_two_of(seen.names, one, other))
+      has_pair(never_with, one, other) == is_listed
+    }
+
+    spec earlier = never_with
     for index, name in line.names {
+      invariant every one: Text, other: Text {
+        spec is_new = are_two_of(line.names[..index], one, other)
+        has_pair(never_with, one, other) == (has_pair(earlier, one, other) or is_new)
+      }
+
       @check_name(name, line.names, groups) catch problem {
         fail InvalidPlan { line_number: line.line_number, problem }
       }
