@@ -1,7 +1,7 @@
 // Reads a saved plan. README.md describes the format. The lines may come in any order.
 import ./frequency { Khz }
 import ./plan { Clearances, Mic, Plan, Rules }
-import ./plan_format { keeps_apart }
+import ./plan_format { gives_clearance, gives_mic, is_understood, keeps_apart }
 
 pub type Problem =
   | unknown_line
@@ -48,6 +48,8 @@ type Draft {
   claim every name, line in @mics { line.mic.name == name }
   claim every line in @never_together { line.names.all_distinct(name => name) }
 
+spec fn Draft.has_mic(self, mic: Mic) -> Bool { @mics.get(mic.name)?.mic == mic }
+
 spec fn Draft.keeps_apart(self, one: Text, other: Text) -> Bool {
   @never_together.any(line => are_two_of(line.names, one, other))
 }
@@ -68,6 +70,22 @@ pub fn parse(text: Str) -> Plan {
 
 // Makes a plan from the words of each line.
 pub fn from_words(lines: [List<Str>]) -> Plan {
+  claim if succeeds { lines.all(words => is_understood(words)) }
+  claim if succeeds {
+    every mic: Mic {
+      result.mics.has(mic) == lines.any(words => gives_mic(words, mic))
+    }
+  }
+
+  claim if succeeds {
+    every khz: Khz {
+      spec given = result.rules.clearances
+      (given.spacing == khz) == lines.any(words => gives_clearance(words, "spacing", khz))
+        and (given.pair == khz) == lines.any(words => gives_clearance(words, "pair", khz))
+        and (given.triple == khz) == lines.any(words => gives_clearance(words, "triple", khz))
+    }
+  }
+
   claim if succeeds {
     every one: Text, other: Text {
       has_pair(result.rules.never_with, one, other)
@@ -77,6 +95,16 @@ pub fn from_words(lines: [List<Str>]) -> Plan {
 
   var draft = Draft {}
   for index, words in lines {
+    invariant lines[..index].all(done => is_understood(done))
+    invariant every mic: Mic {
+      draft.has_mic(mic) == lines[..index].any(done => gives_mic(done, mic))
+    }
+
+    invariant every kind: Text, khz: Khz {
+      (draft.clearances.get(kind) == khz)
+        == lines[..index].any(done => gives_clearance(done, kind, khz))
+    }
+
     invariant every one: Text, other: Text {
       draft.keeps_apart(one, other) == lines[..index].any(done => keeps_apart(done, one, other))
     }
@@ -106,6 +134,20 @@ fn words_before_comment(line: Str) -> List<Str> {
 }
 
 fn Draft.add_line(edit self, line_number: Int, words: [Str]) {
+  claim if succeeds { is_understood(words) }
+  claim if succeeds {
+    every mic: Mic {
+      @has_mic(mic) == ((old self).has_mic(mic) or gives_mic(words, mic))
+    }
+  }
+
+  claim if succeeds {
+    every kind: Text, khz: Khz {
+      spec was_given = (old @clearances).get(kind) == khz
+      (@clearances.get(kind) == khz) == (was_given or gives_clearance(words, kind, khz))
+    }
+  }
+
   claim if succeeds {
     every one: Text, other: Text {
       @keeps_apart(one, other)

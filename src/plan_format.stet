@@ -1,5 +1,36 @@
 // What the words of a plan's line mean. The reader in plan_file.stet is proved to agree with this.
+import ./frequency { Khz }
+import ./plan { Mic }
+
+pub spec fn gives_clearance(words: [Str], kind: Text, khz: Khz) -> Bool {
+  words is ["clearance", word, number, unit]
+    and word == kind
+    and frequency.read(number, unit) == khz
+}
+
+pub spec fn gives_mic(words: [Str], mic: Mic) -> Bool {
+  match words {
+    ["mic", name, number, unit] => is_mic(mic, name, number, unit) and mic.group is none
+    ["mic", name, number, unit, group] => is_mic(mic, name, number, unit) and mic.group == group
+    else => false
+  }
+}
+
+spec fn is_mic(mic: Mic, name: Str, number: Str, unit: Str) -> Bool {
+  mic.name == name and frequency.read(number, unit) == mic.khz
+}
 
 pub spec fn keeps_apart(words: [Str], one: Text, other: Text) -> Bool {
   words is ["never-together", ..] and one != other and words[1..].has(one) and words[1..].has(other)
+}
+
+// A line that's none of those has to be empty, or a misspelled one could hide a microphone.
+pub spec fn is_understood(words: [Str]) -> Bool {
+  match words {
+    [] | ["never-together", _, _, ..] => true
+    ["clearance", "spacing" | "pair" | "triple", number, unit]
+      | ["mic", _, number, unit]
+      | ["mic", _, number, unit, _] => frequency.read(number, unit) is not none
+    else => false
+  }
 }
