@@ -130,6 +130,30 @@ pub proof fn order_never_changes_the_verdict(mics: [Mic], shuffled: [Mic], rules
   same_clashes_same_verdict(one, other)
 }
 
+pub proof fn the_order_of_lines_never_changes_the_verdict(
+  lines: [List<Str>],
+  shuffled: [List<Str>],
+) {
+  require is_permutation(lines, shuffled)
+  claim if from_words(lines) returns one and from_words(shuffled) returns other {
+    agree(Verdict.of(one), Verdict.of(other))
+      and Verdict.of(one).best_removal() == Verdict.of(other).best_removal()
+  }
+
+  if from_words(lines) returns one and from_words(shuffled) returns other {
+    permutation_has_same_items(lines, shuffled)
+    prove every a: Mic, b: Mic { one.rules.can_meet(a, b) == other.rules.can_meet(a, b) } by {
+      the_lines_say_who_can_meet(lines, a, b)
+      the_lines_say_who_can_meet(shuffled, a, b)
+    }
+
+    prove every mic: Mic { one.mics.has(mic) == other.mics.has(mic) }
+    prove one.rules.clearances == other.rules.clearances
+    alike_plans_have_the_same_clashes(one, other)
+    same_clashes_same_verdict(Verdict.of(one), Verdict.of(other))
+  }
+}
+
 // A report goes through the microphones in this order.
 pub proof fn order_never_changes_the_plan(mics: [Mic], shuffled: [Mic], rules: Rules) {
   require mics.all_distinct(mic => mic.name), is_permutation(mics, shuffled)
