@@ -17,6 +17,15 @@ pub data Comparison { outcome: Outcome, verdict: Verdict }
 pub fn Comparison.of(plan: Plan) -> Comparison {
   claim (result.outcome is :both_clean | :false_alarm) == Verdict.of(plan).is_clean()
   claim (result.outcome is :both_clean | :wrongly_clean) == (OldCheck.is_clean returned true)
+  claim identical(result.verdict, Verdict.of(plan))
+
+  // The old check is asked once, about this plan.
+  claim OldCheck.is_clean.calls.size == 1
+  claim before OldCheck.is_clean(asked, spacing, pair) {
+    asked == plan.mics.map(mic => mic.khz)
+      and spacing == plan.rules.clearances.spacing
+      and pair == plan.rules.clearances.pair
+  }
 
   clearances = plan.rules.clearances
   frequencies = plan.mics.map(mic => mic.khz)
