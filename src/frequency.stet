@@ -19,3 +19,7 @@ pub fn read(number: Str, unit: Str) -> Khz? {
 
 // Writes kilohertz as megahertz, with all three places and no unit.
 pub fn as_mhz(khz: Int) -> Text { Megahertz.units(khz).text() }
+
+pub proof fn what_is_written_reads_back(khz: Khz) {
+  claim read(as_mhz(khz), "MHz") == khz and read("{khz}", "kHz") == khz
+}
