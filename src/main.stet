@@ -5,7 +5,7 @@ import io
 import printf
 import system
 import ./comparison { Comparison }
-import ./plan { Plan }
+import ./plan { Mic, Plan }
 import ./plan_file
 import ./report
 import ./search
@@ -45,10 +45,28 @@ fn read_plan(file: cli.File) -> Plan {
   }
 }
 
+spec fn leaves_out(plan: Plan, saved: Plan, names: [Text]) -> Bool {
+  identical(plan.rules, saved.rules) and every mic: Mic {
+    plan.mics.has(mic) == (saved.mics.has(mic) and not names.has(mic.name))
+  }
+}
+
 fn check(file: cli.File, options: CheckOptions) -> u8 {
+  // The exit code is the verdict on what was read, less the microphones that were left out.
+  claim if succeeds {
+    any read_plan(_) returned read {
+      any Verdict.of(checked) returned found {
+        leaves_out(checked, read, options.without)
+          and result == if found.is_clean() { 0 } else { 1 }
+      }
+    }
+  }
+
   saved = read_plan(file)
   var plan = saved
-  for name in options.without {
+  for index, name in options.without {
+    invariant leaves_out(plan, saved, options.without[..index])
+
     if not saved.mics.any(mic => mic.name == name) {
       fail BadInput { message: "{name_of(file)}: there's no microphone named {name}" }
     }
@@ -69,8 +87,20 @@ fn check(file: cli.File, options: CheckOptions) -> u8 {
 
 // A plan that can't be read is reported, and the rest are still compared.
 fn compare(files: [cli.File]) -> u8 {
+  // It only exits with 0 if every plan was read and compared, and none has a clash.
+  claim if succeeds { (result == 2) == (read_plan failed _) }
+  claim if succeeds and result != 2 {
+    Comparison.of.calls.size == files.size
+      and result
+        == if every Comparison.of(_) returned each { each.verdict.is_clean() } { 0 } else { 1 }
+  }
+
   var wrongly_clean = List<Text>(), unread = 0, has_clashes = false
-  for file in files {
+  for index, file in files {
+    invariant unread >= 0 and (unread > 0) == (read_plan failed _)
+    invariant Comparison.of.calls.size + unread == index
+    invariant has_clashes != every Comparison.of(_) returned each { each.verdict.is_clean() }
+
     plan = read_plan(file) catch e {
       _ = e.report()
       unread += 1
