@@ -1,5 +1,6 @@
 // These tests run the real main on a simulated machine.
 import server/scenarios { CommandResult, run_command, write_file }
+import ./model { PackNumber, Show, full_show, summary_lines }
 
 fn with_tool(scene: fn()) { scenarios.run(main, autostart: false, scene) }
 
@@ -52,6 +53,37 @@ test "the best removal can be tried with --without" with scenarios {
     expect run_command("check p --without a --without d")
       == printed(0, ["Clean: no clashes among 2 microphones."])
     expect run_command("check p --without e") == refused("p: there's no microphone named e")
+  })
+}
+
+fn victim_of(line: Str) -> Text {
+  (_, some(landing)) = line.cut_text(" from ") else panic("no victim in {line}")
+  landing.cut(' ').0
+}
+
+test "check prints the model's report, with any microphones left out" (
+  drawn: Show,
+  seed: u32,
+  removed: List<PackNumber>,
+) with scenarios {
+  show = each(drawn, full_show(seed))
+  without = removed.first_items(3).filter(pack => pack < show.packs.size)
+  kept = List.filled_by(show.packs.size, pack => pack).filter(pack => not without.has(pack))
+  hits = show.hits().filter(hit => not without.any(pack => hit.blames(pack)))
+  summary = summary_lines(hits, kept)
+  with_tool(() => {
+    write_file("p", show.text())
+    run = run_command("check p" + without.map(pack => " --without m{pack}").join(""))
+    expect run.exit_code == if hits.is_empty() { 0 } else { 1 }
+    expect run.stderr == ""
+
+    lines = run.stdout.lines().map(line => "{line}")
+    expect lines.size == hits.size + summary.size and lines[hits.size..] == summary
+    expect lines[..hits.size].sorted() == hits.map(hit => show.hit_line(hit)).sorted()
+
+    by_frequency = hits.sorted_by(hit => (show.packs[hit.victim].khz, hit.victim))
+    expect lines[..hits.size].map(line => victim_of(line))
+      == by_frequency.map(hit => "m{hit.victim}")
   })
 }
 

@@ -133,3 +133,48 @@ pub fn Show.hits(self) -> List<Hit> {
 
   hits.sorted()
 }
+
+pub fn Hit.blames(self, pack: Int) -> Bool { @victim == pack or @factors[pack] != 0 }
+
+fn Hit.kind(self) -> Text { kinds[@factors.count(factor => factor != 0) - 1] }
+
+const kinds: List<Text> = ["spacing", "pair", "triple"]
+
+fn mhz(khz: Int) -> Text { "{khz / 1000}.{(khz % 1000).zero_pad(3)}" }
+
+// The line that a report should have for this hit.
+pub fn Show.hit_line(self, hit: Hit) -> Text {
+  sources = List
+    .filled_by(@packs.size, pack => pack)
+    .filter(pack => hit.factors[pack] != 0)
+    .sorted_by(pack => (-hit.factors[pack], @packs[pack].khz))
+  stray = sources.sum(pack => hit.factors[pack] * @packs[pack].khz)
+  terms = sources.map(pack => {
+    factor = hit.factors[pack]
+    sign = if factor > 0 { "+" } else { "-" }
+    "{sign} {if factor.abs() == 2 { "2 x " } else { "" }}{mhz(@packs[pack].khz)} (m{pack})"
+  })
+
+  signal = if sources is [only] { "m{only} at" } else { "{terms.join(" ").trim_prefix("+ ")} =" }
+  victim_khz = @packs[hit.victim].khz
+  landing = "{(stray - victim_khz).abs()} kHz from m{hit.victim} at {mhz(victim_khz)} MHz"
+  clearance = [@spacing, @pair, @triple][sources.size - 1]
+  "{hit.kind()}: {signal} {mhz(stray)} MHz, {landing} (needs {clearance} kHz)"
+}
+
+// The lines that a report should end with, if it has these hits among these packs.
+pub fn summary_lines(hits: [Hit], packs: [Int]) -> List<Text> {
+  among = "among {packs.size.with_noun("microphone")}."
+  if hits.is_empty() { return ["Clean: no clashes {among}"] }
+
+  counts = kinds
+    .filter(kind => hits.any(hit => hit.kind() == kind))
+    .map(kind => "{hits.count(hit => hit.kind() == kind).with_commas()} {kind}")
+  most = packs.map(pack => hits.count(hit => hit.blames(pack))).max() else panic("hits have packs")
+  best = packs.filter(pack => hits.count(hit => hit.blames(pack)) == most).map(pack => "m{pack}")
+  choice = if best is [only] { only } else { "any one of {best.join(", ")}" }
+  [
+    "Not clean: {hits.size.with_noun("clash", "clashes")} ({counts.join(", ")}) {among}",
+    "Best removal: {choice}, which clears {most.with_commas()} of {hits.size.with_commas()}.",
+  ]
+}
