@@ -136,6 +136,40 @@ test "compare shows which plans the real C code wrongly passes, and why" with sc
   })
 }
 
+table Sample | mics: Str                                      | has_clash: Bool | is_wrongly_clean: Bool {
+  fine       | "mic a 600 MHz\nmic b 601 MHz"                 | false           | false
+  acts       | "mic a 1 MHz\nmic b 1 MHz\nnever-together a b" | false           | false
+  close      | "mic a 600 MHz\nmic b 600.100 MHz"             | true            | false
+  rounded    | "mic a 600.049 MHz\nmic b 600.250 MHz"         | true            | true
+  broken     | "mic a"                                        | false           | false
+}
+
+type Samples = List<Sample> where 1 <= it.size <= 8
+
+test "compare lists just the wrongly clean plans, in any mix" (samples: Samples) with scenarios {
+  var files = List<Text>(), listed = List<Text>()
+  for index, sample in samples {
+    files.push("{sample.name}{index}")
+    if sample.is_wrongly_clean { listed.push(files[index]) }
+  }
+
+  unread = samples.count(sample => sample == :broken)
+  compared = (samples.size - unread).with_noun("plan")
+  var last_line = "The old check wrongly called {listed.size} of {compared} clean"
+  if not listed.is_empty() { last_line.add(": {listed.join(", ")}") }
+  if unread > 0 { last_line.add(" ({unread} more couldn't be read)") }
+  has_clash = samples.any(sample => sample.has_clash)
+  with_tool(() => {
+    for index, sample in samples { write_plan(files[index], [sample.mics]) }
+    run = run_command("compare {files.join(" ")}")
+    lines = run.stdout.lines()
+    expect lines.last() == last_line
+    expect lines.filter(line => line.contains("WRONGLY")).map(line => "{line.cut(':').0}") == listed
+    expect run.stderr.lines().size == unread
+    expect run.exit_code == if unread > 0 { 2 } else if has_clash { 1 } else { 0 }
+  })
+}
+
 test "compare goes on past a plan that can't be read, and says so" with scenarios {
   with_tool(() => {
     write_plan("fine", ["mic a 600 MHz"])
