@@ -30,5 +30,7 @@
 - A plan is refused if it gives a microphone or a clearance twice, or if a `never-together` line has
   an unknown name, a name twice, or a microphone beside its own group.
 - A `#` begins a comment only at the start of a word.
+- A line ends at LF, CR LF or CR. A plan is refused if a `#` is followed on its line by a rarer
+  line break (VT, FF, NEL, U+2028 or U+2029), since a comment could then hide a microphone.
 - A plan with clearances and no microphones is clean.
 - `compare` reports a plan that it can't read, goes on with the rest, and exits with 2.

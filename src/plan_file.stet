@@ -65,7 +65,12 @@ spec fn has_pair(never_with: Map<Text, Set<Text>>, one: Text, other: Text) -> Bo
 
 pub fn parse(text: Str) -> Plan {
   plain = with_plain_line_ends(text.trim_prefix("\u{feff}"))
-  from_words(plain.lines().map(line => words_before_comment(line)))
+  lines = plain.lines()
+  if lines.find_where(line => may_hide_a_line(line)) is some(index) {
+    fail InvalidPlan { line_number: index + 1, problem: :unprintable }
+  }
+
+  from_words(lines.map(line => words_before_comment(line)))
 }
 
 // Makes a plan from the words of each line.
@@ -125,6 +130,12 @@ pub fn from_words(lines: [List<Str>]) -> Plan {
 
 // Editors show a lone CR as a line break, so a comment mustn't run past one and hide a microphone.
 fn with_plain_line_ends(text: Str) -> Text { text.replace("\r\n", "\n").replace("\r", "\n") }
+
+// Only some editors show these as line breaks, so it's unclear where a comment that has one ends.
+fn may_hide_a_line(line: Str) -> Bool {
+  line.cut('#').1 is some(rest)
+    and rest.chars.any(char => char is '\u{b}' | '\u{c}' | '\u{85}' | '\u{2028}' | '\u{2029}')
+}
 
 // Only a # that begins a word begins a comment, so Vox#1 is a name.
 fn words_before_comment(line: Str) -> List<Str> {

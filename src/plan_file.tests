@@ -23,6 +23,13 @@ test "a comment ends at any kind of line break" {
   expect refusal("\r\n\rmike") == (3, :unknown_line)
 }
 
+test "a comment can't hide a microphone behind a rarer kind of line break" {
+  line_break = each("\u{b}", "\u{c}", "\u{85}", "\u{2028}", "\u{2029}")
+  expect refusal("mic a 600 MHz\n# stage left{line_break}mic b 600 MHz") == (2, :unprintable)
+  expect refusal("mic a 600 MHz # lead{line_break}mic b 600 MHz") == (1, :unprintable)
+  expect refusal("\u{c}\n# a page break is still blank,\tand a comment can have a tab") is none
+}
+
 test "never-together keeps apart every two names on its own line, and no others" {
   mics = "mic a 1 MHz one\nmic b 2 MHz two\nmic c 3 MHz\nmic d 4 MHz\nmic e 5 MHz one\n"
   plan = parse("never-together one two c\nnever-together c d\n{mics}{clearances}")
