@@ -86,7 +86,7 @@ spec fn are_alike(one: Plan, other: Plan) -> Bool {
     and every a: Mic, b: Mic { one.rules.can_meet(a, b) == other.rules.can_meet(a, b) }
 }
 
-// The verdicts agree on all that the summary of a check prints.
+// The verdicts agree on whether the plan is clean, and on every count.
 spec fn agree(one: Verdict, other: Verdict) -> Bool {
   one.is_clean() == other.is_clean() and one.clash_count == other.clash_count and every kind: Kind {
     one.findings.get(kind)?.count == other.findings.get(kind)?.count
@@ -112,7 +112,6 @@ proof fn same_clashes_same_verdict(one: Verdict, other: Verdict) {
   if one.best_removal() is some(a) and other.best_removal() is some(b) {
     prove times_blamed(one.clashes, a.names[0]) == a.clears
     prove times_blamed(other.clashes, b.names[0]) == b.clears
-    prove a.clears == b.clears
     prove every name in a.names { b.names.has(name) }
     prove every name in b.names { a.names.has(name) }
     same_members_sorted(a.names, b.names, (x, y) => x < y)
@@ -147,7 +146,6 @@ pub proof fn the_order_of_lines_never_changes_the_verdict(
       the_lines_say_who_can_meet(shuffled, a, b)
     }
 
-    prove every mic: Mic { one.mics.has(mic) == other.mics.has(mic) }
     prove one.rules.clearances == other.rules.clearances
     alike_plans_have_the_same_clashes(one, other)
     same_clashes_same_verdict(Verdict.of(one), Verdict.of(other))

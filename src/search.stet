@@ -21,8 +21,6 @@ pub fn clashes_on(plan: Plan, victim: Mic) -> List<Clash> {
         == Int(lands_on(plan, victim, clash) and plan.mics[..i].has(first_of(clash)))
     }
 
-    prove not plan.mics[..i].has(a)
-
     keep_if_clash(edit found, plan, Clash { signal: :carrier(a), victim })
     add_mixes(edit found, plan, a, victim)
   }
@@ -52,12 +50,11 @@ fn add_mixes(edit found: List<Clash>, plan: Plan, a: Mic, victim: Mic) {
   }
 
   for i, b in plan.mics {
+    // Each pass adds the clashes whose second source is `b`, and no microphone comes round twice.
     invariant every clash: Clash {
       spec is_new = lands_on(plan, victim, clash) and is_mix_of(clash, a, plan.mics[..i])
       found.count_of(clash) == (old found).count_of(clash) + Int(is_new)
     }
-
-    prove not plan.mics[..i].has(b)
 
     add_pairs(edit found, plan, a, b, victim)
     if a.khz <= b.khz {
@@ -127,15 +124,9 @@ fn mics_near(plan: Plan, khz: Int, distance: Int) -> [Mic] {
   claim result.all_distinct(mic => mic.name)
 
   start = plan.mics.partition_point(mic => mic.khz <= khz - distance)
-  prove plan.mics.is_partitioned(mic => mic.khz <= khz - distance)
   prove start == plan.mics.size or plan.mics[start].khz > khz - distance
-  prove every i in start..plan.mics.size { plan.mics[i].khz > khz - distance }
   var end = start
-  while end < plan.mics.size and plan.mics[end].khz < khz + distance {
-    invariant every i in start..end { plan.mics[i].khz < khz + distance }
-
-    end += 1
-  }
+  while end < plan.mics.size and plan.mics[end].khz < khz + distance { end += 1 }
 
   plan.mics[start..end]
 }

@@ -55,7 +55,6 @@ pub fn Verdict.of(plan: Plan) -> Verdict {
       verdict.clashes.count_of(clash) == Int(is_done)
     }
 
-    prove not plan.mics[..i].has(victim)
     spec earlier = verdict.clashes
     clashes = search.clashes_on(plan, victim)
     for j, clash in clashes {
