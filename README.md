@@ -56,21 +56,58 @@ clearance to another microphone, and all the microphones involved can be on at o
 | triple | A + B + C, A + B - C, C - A - B |
 
 ## What's proved
-These hold for every plan, once it has been read. Most are stated in src/guarantees.stet.
-- In a plan that's called clean, none of those signals is too near another microphone that can be
-  on with its sources.
-- The search finds every clash and makes none up, and a plan is clean exactly when it finds none.
-- The terms of a clash add up exactly to its stray frequency.
+The proofs start from the words on each line of a plan, and stop at the values that get printed.
+They say nothing of a run that panics or runs out of memory. Most are stated in src/guarantees.stet,
+and src/plan_format.stet says what a line means.
+
+**Reading.** If a plan is accepted:
+- It has just the microphones, groups and clearances that its lines give, no line was skipped, and
+  no two microphones have the same name.
+- Two microphones are kept apart exactly when one `never-together` line names both, each by its own
+  name or by its group's.
+- A frequency that's written as whole kHz, or as MHz with three places, is read as that frequency.
+
+**Clashes.**
+- In a plan that's called clean, none of the signals above is too near another microphone that can
+  be on with its sources.
+- Each clash that's found is one of those signals, made by different microphones of the plan. In
+  plain arithmetic, it's nearer to its victim than the clearance of its own kind.
+- The terms of a clash add up exactly to its stray frequency, its gap is the distance from there to
+  the victim, and it blames just its sources and its victim.
+- The search finds every clash once, and a plan is clean exactly when it finds none. A + B and B + A
+  aren't both counted, and two close carriers are one clash.
 - Transmitters that are never on together are never in one clash, and no others are let off.
+
+**Counts and removals.**
+- The total and the count of each kind are those of the plan's clashes. A kind's example is one of
+  its closest clashes.
 - Removing a microphone clears the clashes that it's part of, keeps the rest and creates none.
-- The order of the microphones never changes whether a plan is clean.
-- A comparison's outcome is "wrongly called clean" exactly when the old check answered clean and
-  the plan has a clash.
+- A best removal is named exactly when the plan isn't clean. Checking again without any one of its
+  microphones finds as many fewer clashes as it says, and removing any other clears fewer.
+- If a plan is accepted with its lines in two orders, both agree on whether it's clean, on every
+  count and on the best removal.
+
+**Commands.**
+- The old check is asked once for each comparison, with that plan's frequencies and its spacing and
+  pair clearances. The outcome is "wrongly called clean" exactly when it answered clean and the plan
+  has a clash.
+- When `check` gives a verdict, its exit code is 0 if the plan is clean without the microphones that
+  were left out, and otherwise 1.
+- `compare` gives 2 exactly when a plan couldn't be read. Otherwise it makes one comparison for each
+  plan, and gives 0 exactly when all of them are clean.
 
 ## What's only tested
-- Reading a plan, which includes its groups, and that the order of its other lines doesn't matter.
-- The printed text and the exit codes. The tests work out the printed sums again.
-- That each clash is listed once, the counts, and the choice of the best removal. These are compared
-  with a slow model, and with trying every removal.
-- The old checker, what's passed to it, and the reason given for each of its misses. It runs in a
-  sandbox, and has no say in the exact verdict.
+- Reading the command line and the file, and splitting the file into lines, words and comments.
+- Which plans are accepted, and that order doesn't change that. A reader that refused every plan
+  would pass the proofs. Generated plans, with any `never-together` lines, have to be accepted, and
+  every line of up to four names is tried on one small plan.
+- Other spellings of an amount, such as 606.1 MHz, and that a part of a kilohertz is refused.
+- The printed text, and that `main` passes on a command's exit code. All that `check` prints for a
+  generated plan is compared with a slow model's report. `compare`'s list of wrongly clean plans is
+  tried on generated mixes of sample plans.
+- The old checker, its C glue, and the reason given for each of its misses. It runs in a sandbox,
+  and has no say in the exact verdict.
+
+## What's checked at run time
+Overflow and indexes are guarded where the compiler hasn't ruled them out, so such a slip would stop
+the program and not give a wrong verdict.
