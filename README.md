@@ -63,9 +63,9 @@ and src/plan_format.stet says what a line means.
 **Reading.** If a plan is accepted:
 - It has just the microphones, groups and clearances that its lines give, no line was skipped, and
   no two microphones have the same name.
-- Two microphones are kept apart exactly when one `never-together` line names both, each by its own
-  name or by its group's.
-- A frequency that's written as whole kHz, or as MHz with three places, is read as that frequency.
+- Two microphones are kept apart exactly when one `never-together` line has two different names, one
+  for each of them. That may be the microphone's own name or its group's.
+- Any frequency that's spelled like 606125 kHz or 606.125 MHz is read exactly.
 
 **Clashes.**
 - In a plan that's called clean, none of the signals above is too near another microphone that can
