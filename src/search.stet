@@ -21,6 +21,7 @@ pub fn clashes_on(plan: Plan, victim: Mic) -> List<Clash> {
         == Int(lands_on(plan, victim, clash) and plan.mics[..i].has(first_of(clash)))
     }
 
+    if not plan.rules.can_meet(a, victim) { continue }
     keep_if_clash(edit found, plan, Clash { signal: :carrier(a), victim })
     add_mixes(edit found, plan, a, victim)
   }
@@ -100,6 +101,11 @@ fn add_triples(edit found: List<Clash>, plan: Plan, mix: TripleMix, a: Mic, b: M
 
   direct_hit = mix.c * (victim.khz - mix.a_and_b * (a.khz + b.khz))
   near = mics_near(plan, direct_hit, plan.rules.clearances.triple)
+
+  // Acts that share channels would score a hit with almost every mix of their microphones. Looking
+  // up groups is slower than the search, so that waits until something is near.
+  if near.is_empty() or not plan.rules.can_three_meet(a, b, victim) { return }
+
   for i, c in near {
     invariant every clash: Clash {
       spec is_tried = clash.victim == victim
