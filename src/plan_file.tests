@@ -115,6 +115,12 @@ test "each name has to mean one thing" {
     == (2, :apart_from_own_group("a", "band"))
 }
 
+test "a group can't be split in two by a difference that can't be seen" {
+  mics = "mic a 600 MHz one\nmic b 601 MHz Zoë\nmic c 600 MHz "
+  group = each("Zoë\u{a0}", "Zoë\u{a0}#spare", "Zoë\u{200b}", "Zoe\u{308}")
+  expect refusal("{mics}{group}\nnever-together one Zoë") is some((3, _))
+}
+
 test "no clearance has a default" {
   kind = each("spacing", "pair", "triple")
   _ = parse(clearances.replace("clearance {kind}", "#")) catch e {
