@@ -1,3 +1,4 @@
+import unicode
 import ./model { Name, Pack, Show, full_show, never_together_line }
 
 const clearances = "clearance spacing 300 kHz\nclearance pair 100 kHz\nclearance triple 0.05 MHz\n"
@@ -119,6 +120,35 @@ test "a group can't be split in two by a difference that can't be seen" {
   mics = "mic a 600 MHz one\nmic b 601 MHz Zoë\nmic c 600 MHz "
   group = each("Zoë\u{a0}", "Zoë\u{a0}#spare", "Zoë\u{200b}", "Zoe\u{308}")
   expect refusal("{mics}{group}\nnever-together one Zoë") is some((3, _))
+}
+
+// Returns all that a verdict depends on, without the names, or none if the plan is refused.
+fn meaning(text: Str) -> (Clearances, List<Khz>, List<List<Bool>>)? {
+  plan = parse(text) catch _ { return none }
+  meetings = plan.mics.map(a => plan.mics.map(b => plan.rules.can_meet(a, b)))
+  (plan.rules.clearances, plan.mics.map(mic => mic.khz), meetings)
+}
+
+// Returns the first and last character of each run that has this Unicode property, outside ASCII.
+fn chars_with(property: Str) -> List<Char> {
+  codes = unicode.property_ranges(property) else panic("{property} isn't a property")
+  codes.filter(code => code > 127).filter_map(code => Char.of(u32(code)))
+}
+
+test "a plan means what it looks like, or else is refused" {
+  sample = "{clearances}mic a 1 MHz Zoë\nmic b 2 MHz Zoë #é\nmic é 3 MHz\nnever-together Zoë é\n"
+  expect meaning(sample) is not none
+
+  for at, _ in unicode.char_indices(sample) {
+    (before, after) = (sample[..at], sample[at..])
+    spaced = chars_with("White_Space").map(char => ("{before}{char}{after}", "{before} {after}"))
+    hidden =
+      chars_with("Default_Ignorable_Code_Point").map(char => ("{before}{char}{after}", "{sample}"))
+    accents = ("{before}{unicode.nfd(after)}", "{sample}")
+    for (typed, seen) in spaced + hidden + [accents] {
+      if meaning(typed) is some(read) { expect meaning(seen) == read }
+    }
+  }
 }
 
 test "no clearance has a default" {
