@@ -27,6 +27,8 @@
 - Clashes are listed by the frequency of the microphone that they land on.
 - When removals tie, all of them are named, in order of name.
 - Names are compared exactly, including case. A name can't be both a microphone's and a group's.
+- A plan is refused if two of its names differ only in invisible characters or in how an accent is
+  typed, or if it has a Unicode space, such as a no-break space, outside a comment.
 - A plan is refused if it gives a microphone or a clearance twice, or if a `never-together` line has
   an unknown name, a name twice, or a microphone beside its own group.
 - A `#` begins a comment only at the start of a word.

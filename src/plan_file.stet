@@ -1,4 +1,5 @@
 // Reads a saved plan. README.md describes the format. The lines may come in any order.
+import unicode
 import ./frequency { Khz }
 import ./plan { Clearances, Mic, Plan, Rules }
 import ./plan_format { gives_clearance, gives_mic, is_understood, keeps_apart }
@@ -6,6 +7,7 @@ import ./plan_format { gives_clearance, gives_mic, is_understood, keeps_apart }
 pub type Problem =
   | unknown_line
   | unprintable
+  | unusual_space
   | bad_clearance_line
   | bad_mic_line
   | bad_never_together_line
@@ -13,6 +15,7 @@ pub type Problem =
   | repeated_clearance(Text)
   | missing_clearance(Text)
   | repeated_name(Text)
+  | look_alike(name: Text, other_line: Int)
   | group_named_as_mic(Text)
   | unknown_name(Text)
   | apart_from_own_group(mic: Text, group: Text)
@@ -21,6 +24,7 @@ pub fn Problem.message(self) -> Text {
   match self {
     :unknown_line => "a line has to begin with clearance, mic or never-together"
     :unprintable => "the line has a control character in it"
+    :unusual_space => "the line has an unusual space in it, such as a no-break space"
     :bad_clearance_line => "expected: clearance spacing|pair|triple NUMBER kHz|MHz"
     :bad_mic_line => "expected: mic NAME NUMBER kHz|MHz [GROUP]"
     :bad_never_together_line => "expected: never-together NAME NAME..."
@@ -28,6 +32,8 @@ pub fn Problem.message(self) -> Text {
     :repeated_clearance(kind) => "the {kind} clearance is given twice"
     :missing_clearance(kind) => "there's no line like: clearance {kind} 100 kHz"
     :repeated_name(name) => "{name} is listed twice"
+    :look_alike(name, other_line) =>
+      "{name} differs from a name on line {other_line} only in characters that can't be seen"
     :group_named_as_mic(name) => "{name} is the name of both a group and a microphone"
     :unknown_name(name) => "there's no microphone or group named {name}"
     :apart_from_own_group(mic, group) => "{mic} is in {group}, so they can't be kept apart"
@@ -119,6 +125,7 @@ pub fn from_words(lines: [List<Str>]) -> Plan {
     }
   }
 
+  draft.check_spellings()
   clearances = Clearances {
     spacing: draft.clearance("spacing"),
     pair: draft.clearance("pair"),
@@ -169,6 +176,8 @@ fn Draft.add_line(edit self, line_number: Int, words: [Str]) {
   if words.any(word => word.chars.any(char => char.is_unsafe_to_print())) {
     fail Problem.unprintable
   }
+
+  if words.any(word => word.chars.any(char => char.is_space())) { fail Problem.unusual_space }
 
   match words {
     [] => {}
@@ -223,6 +232,23 @@ fn Draft.add_never_together(edit self, line_number: Int, words: [Str]) {
 fn Draft.clearance(self, kind: Str) -> Khz {
   @clearances.get(kind)
     else fail InvalidPlan { line_number: none, problem: :missing_clearance(kind) }
+}
+
+// Names are compared exactly, so a group that was typed in two ways would quietly be two groups.
+fn Draft.check_spellings(self) {
+  var first_uses = Map<Text, (Text, Int)>()
+  for _, line in @mics {
+    for name in [line.mic.name, line.mic.group else line.mic.name] {
+      (first, other_line) = first_uses.get_or_insert(as_seen(name), (name, line.line_number))
+      if name != first {
+        fail InvalidPlan { line_number: line.line_number, problem: :look_alike(name, other_line) }
+      }
+    }
+  }
+}
+
+fn as_seen(name: Str) -> Text {
+  unicode.nfc(unicode.split_where(name, char => unicode.is_default_ignorable(char)).join(""))
 }
 
 fn Draft.groups(self) -> Set<Text> {

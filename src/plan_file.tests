@@ -119,7 +119,14 @@ test "each name has to mean one thing" {
 test "a group can't be split in two by a difference that can't be seen" {
   mics = "mic a 600 MHz one\nmic b 601 MHz Zoë\nmic c 600 MHz "
   group = each("Zoë\u{a0}", "Zoë\u{a0}#spare", "Zoë\u{200b}", "Zoe\u{308}")
-  expect refusal("{mics}{group}\nnever-together one Zoë") is some((3, _))
+  problem: Problem = if group.contains("\u{a0}") { :unusual_space } else { :look_alike(group, 2) }
+  expect refusal("{mics}{group}\nnever-together one Zoë") == (3, problem)
+}
+
+test "any name will do if it's always typed in the same way, and a comment can have any space" {
+  name = each("Zoe\u{308}", "\u{1f399}\u{fe0f}", "A")
+  mics = "mic a 1 MHz\nmic b 2 MHz {name}\nmic c 3 MHz {name}"
+  expect refusal("{mics}\nnever-together a {name} # 2\u{a0}MHz") is none
 }
 
 // Returns all that a verdict depends on, without the names, or none if the plan is refused.
@@ -139,7 +146,7 @@ test "a plan means what it looks like, or else is refused" {
   sample = "{clearances}mic a 1 MHz Zoë\nmic b 2 MHz Zoë #é\nmic é 3 MHz\nnever-together Zoë é\n"
   expect meaning(sample) is not none
 
-  for at, _ in unicode.char_indices(sample) {
+  for (at, _) in unicode.char_indices(sample) {
     (before, after) = (sample[..at], sample[at..])
     spaced = chars_with("White_Space").map(char => ("{before}{char}{after}", "{before} {after}"))
     hidden =
