@@ -85,6 +85,12 @@ fn check(file: cli.File, options: CheckOptions) -> u8 {
   if verdict.is_clean() { exit_clean } else { exit_clashes }
 }
 
+spec fn was_wrongly_clean(name: Text) -> Bool {
+  any report.comparison_lines(reported, _, comparison) returned _ {
+    reported == name and comparison.outcome == :wrongly_clean
+  }
+}
+
 // A plan that can't be read is reported, and the rest are still compared.
 fn compare(files: [cli.File]) -> u8 {
   // It only exits with 0 if every plan was read and compared, and none has a clash.
@@ -95,10 +101,32 @@ fn compare(files: [cli.File]) -> u8 {
         == if every Comparison.of(_) returned each { each.verdict.is_clean() } { 0 } else { 1 }
   }
 
+  // Each file is read in turn, and what's reported under its name is the comparison of its plan.
+  claim before read_plan(file) { identical(file, files[read_plan.calls.size]) }
+  claim if succeeds {
+    read_plan.calls.size == files.size
+      and report.comparison_lines.calls.size == Comparison.of.calls.size
+  }
+
+  claim before report.comparison_lines(name, shown, reported) {
+    last read_plan(file) returned read
+      and last Comparison.of(compared) returned found
+      and name == name_of(file)
+      and identical((shown, compared, reported), (read, read, found))
+  }
+
+  // The last line lists just the plans that were reported as wrongly called clean.
+  claim before report.comparison_summary(listed, _, _) {
+    every name: Text { listed.has(name) == was_wrongly_clean(name) }
+  }
+
   var wrongly_clean = List<Text>(), unread = 0, has_clashes = false
   for index, file in files {
     invariant unread >= 0 and (unread > 0) == (read_plan failed _)
     invariant Comparison.of.calls.size + unread == index
+    invariant read_plan.calls.size == index
+    invariant report.comparison_lines.calls.size == Comparison.of.calls.size
+    invariant every name: Text { wrongly_clean.has(name) == was_wrongly_clean(name) }
     invariant has_clashes != every Comparison.of(_) returned each { each.verdict.is_clean() }
 
     plan = read_plan(file) catch e {
