@@ -136,6 +136,28 @@ test "compare shows which plans the real C code wrongly passes, and why" with sc
   })
 }
 
+test "compare gives a reason and an example for every kind that was missed" with scenarios {
+  with_tool(() => {
+    too_close = "mic a 600.049 MHz\nmic b 600.250 MHz"
+    evenly_spaced = "mic c 606 MHz\nmic d 607.040 MHz\nmic e 608.080 MHz"
+    write_plan("p", [too_close, evenly_spaced, "mic f 612.961 MHz"])
+    expect run_command("compare p") == printed(1, [
+      "p: WRONGLY CALLED CLEAN by the old check",
+      "  7 clashes (1 spacing, 2 pair, 4 triple). "
+        + "Best removal: any one of c, d, which clears 6 of 7.",
+      "  Hidden by its rounding, such as:",
+      "    spacing: a at 600.049 MHz, 201 kHz from b at 600.250 MHz (needs 300 kHz)",
+      "  Hidden by its rounding, such as:",
+      "    pair: 2 x 607.040 (d) - 608.080 (e) = 606.000 MHz, "
+        + "0 kHz from c at 606.000 MHz (needs 100 kHz)",
+      "  It never looks at triples, such as:",
+      "    triple: 606.000 (c) + 607.040 (d) - 612.961 (f) = 600.079 MHz, "
+        + "30 kHz from a at 600.049 MHz (needs 50 kHz)",
+      "The old check wrongly called 1 of 1 plan clean: p",
+    ])
+  })
+}
+
 table Sample | mics: Str                                      | has_clash: Bool | is_wrongly_clean: Bool {
   fine       | "mic a 600 MHz\nmic b 601 MHz"                 | false           | false
   acts       | "mic a 1 MHz\nmic b 1 MHz\nnever-together a b" | false           | false
