@@ -7,11 +7,22 @@
 - **What did the old checker do, exactly?** Its source wasn't supplied, so legacy/ was written from
   the spec's description. It uses 100 kHz bins, is given the plan's spacing and pair clearances, and
   knows nothing of groups. If the real one turns up, it should replace that file.
-- **Can a stray hit one of its own sources?** We say no. A + B - C is near A only when B is just as
-  near C, and the spacing clearance already says how near two carriers may be.
+- **Can a stray hit one of its own sources?** We say no, so two kinds of plan are called clean that
+  would have clashes otherwise:
+  - One microphone is at twice or three times another's frequency. With 471 and 942 MHz, B - A lands
+    exactly on A.
+  - The pair or triple clearance is wider than the spacing. With a spacing of 300 kHz and a pair
+    clearance of 400, microphones at 600.000 and 600.350 MHz pass, though 2A - B is 350 kHz from A.
+- **Should a group that no `never-together` line names be refused?** We accept it, as a label. So a
+  microphone in the misspelled group `headlner` is taken to be on with everyone, and may be blamed
+  with an act that it never meets. Refusing would catch that, and forbid such labels.
+- **Should a frequency outside the microphone bands be refused?** The spec gives no band, so we
+  don't. A slip of the unit, as in `606 kHz` or `606.000 kHz`, puts that microphone far from the
+  others, and can hide its clashes.
 
 ## Rules that must always hold
-1. A plan is never called clean while a signal lands too near a microphone that can be on with it.
+1. A plan is never called clean while a signal lands too near another microphone that can be on
+   with its sources.
 2. Every reported clash gives arithmetic that reproduces the stray frequency exactly.
 3. Transmitters that are never on together are never blamed together.
 4. Removing a microphone never creates a clash.

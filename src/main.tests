@@ -94,6 +94,18 @@ test "acts that are never on together can share a channel" with scenarios {
   })
 }
 
+// NOTES.md asks the owner whether these should be clashes.
+test "a stray isn't counted against one of its own sources" with scenarios {
+  with_tool(() => {
+    write_plan("octave", ["mic a 471 MHz", "mic b 942 MHz"])
+    clearances = "clearance spacing 300 kHz\nclearance pair 400 kHz\nclearance triple 50 kHz"
+    write_file("near", "{clearances}\nmic a 600 MHz\nmic b 600.350 MHz")
+    for name in ["octave", "near"] {
+      expect run_command("check {name}") == printed(0, ["Clean: no clashes among 2 microphones."])
+    }
+  })
+}
+
 test "a plan that can't be read gets no verdict" with scenarios {
   with_tool(() => {
     write_plan("twice", ["mic a 600 MHz", "mic a 601 MHz"])
