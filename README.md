@@ -26,7 +26,11 @@ micclash.foreign beside the program.
     The old check wrongly called 1 of 2 plans clean: plans/leeds.plan
 
 Both commands exit with 0 if every plan is clean, 1 if any has a clash, and 2 for a wrong command
-line or a plan that can't be read. Checking 200 microphones takes about a second, and 600 about 40.
+line, a plan that can't be read or a missing micclash.foreign. Output that can't be written gives
+101, or 141 for a closed pipe.
+
+Checking 200 scattered microphones that are all on together takes about a second, and 600 about 40.
+A plan with more clashes takes longer. 600 that take turns in acts of ten take under a second.
 
 ## A plan
 
@@ -95,18 +99,22 @@ and src/plan_format.stet says what a line means.
   were left out, and otherwise 1.
 - `compare` gives 2 exactly when a plan couldn't be read. Otherwise it makes one comparison for each
   plan, and gives 0 exactly when all of them are clean.
+- `compare` reads each file in turn, and what it reports under a file's name is the comparison of
+  that file's plan. Its closing list has just the names that it reported as wrongly called clean.
 
 ## What's only tested
 - Reading the command line and the file, and splitting the file into lines, words and comments.
 - Which plans are accepted, and that order doesn't change that. A reader that refused every plan
   would pass the proofs. Generated plans, with any `never-together` lines, have to be accepted, and
-  every line of up to four names is tried on one small plan.
+  every line of up to four names is tried on one small plan. So are Unicode spaces and invisible
+  characters, at every place in a plan, which has to be refused or mean what it looks like.
 - Other spellings of an amount, such as 606.1 MHz, and that a part of a kilohertz is refused.
 - The printed text, and that `main` passes on a command's exit code. All that `check` prints for a
-  generated plan is compared with a slow model's report. `compare`'s list of wrongly clean plans is
-  tried on generated mixes of sample plans.
+  generated plan is compared with a slow model's report. `compare`'s closing line is tried on
+  generated mixes of sample plans.
 - The old checker, its C glue, and the reason given for each of its misses. It runs in a sandbox,
   and has no say in the exact verdict.
+- Speed. Tours of 600 microphones whose acts share channels are run with a limit on processor time.
 
 ## What's checked at run time
 Overflow and indexes are guarded where the compiler hasn't ruled them out, so such a slip would stop
