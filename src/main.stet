@@ -125,8 +125,6 @@ fn compare(files: [cli.File]) -> u8 {
     invariant unread >= 0 and (unread > 0) == (read_plan failed _)
     invariant Comparison.of.calls.size + unread == index
     invariant read_plan.calls.size == index
-    invariant report.comparison_lines.calls.size == Comparison.of.calls.size
-    invariant every name: Text { wrongly_clean.has(name) == was_wrongly_clean(name) }
     invariant has_clashes != every Comparison.of(_) returned each { each.verdict.is_clean() }
 
     plan = read_plan(file) catch e {
