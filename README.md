@@ -106,8 +106,9 @@ and src/plan_format.stet says what a line means.
 - Reading the command line and the file, and splitting the file into lines, words and comments.
 - Which plans are accepted, and that order doesn't change that. A reader that refused every plan
   would pass the proofs. Generated plans, with any `never-together` lines, have to be accepted, and
-  every line of up to four names is tried on one small plan. So are Unicode spaces and invisible
-  characters, at every place in a plan, which has to be refused or mean what it looks like.
+  every line of up to four names is tried on one small plan. Samples of Unicode's spaces and
+  invisible characters are put at every place in another, which has to be refused or mean what it
+  looks like.
 - Other spellings of an amount, such as 606.1 MHz, and that a part of a kilohertz is refused.
 - The printed text, and that `main` passes on a command's exit code. All that `check` prints for a
   generated plan is compared with a slow model's report. `compare`'s closing line is tried on
