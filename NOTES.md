@@ -1,21 +1,6 @@
 # Notes
 
 ## Open questions
-- **Which sums and differences count?** The spec doesn't list them. We take every second- and
-  third-order mix of two or three different transmitters. Higher orders, such as 3A - 2B, and one
-  transmitter's own harmonics aren't counted.
-- **What did the old checker do, exactly?** Its source wasn't supplied, so legacy/ was written from
-  the spec's description. It uses 100 kHz bins, is given the plan's spacing and pair clearances, and
-  knows nothing of groups. If the real one turns up, it should replace that file.
-- **Can a stray hit one of its own sources?** We say no, so two kinds of plan are called clean that
-  would have clashes otherwise:
-  - One microphone is at twice or three times another's frequency. With 471 and 942 MHz, B - A lands
-    exactly on A.
-  - The pair or triple clearance is wider than the spacing. With a spacing of 300 kHz and a pair
-    clearance of 400, microphones at 600.000 and 600.350 MHz pass, though 2A - B is 350 kHz from A.
-- **Should a group that no `never-together` line names be refused?** We accept it, as a label. So a
-  microphone in the misspelled group `headlner` is taken to be on with everyone, and may be blamed
-  with an act that it never meets. Refusing would catch that, and forbid such labels.
 - **Should a frequency outside the microphone bands be refused?** The spec gives no band, so we
   don't. A slip of the unit, as in `606 kHz` or `606.000 kHz`, puts that microphone far from the
   others, and can hide its clashes.
@@ -33,6 +18,15 @@
 ## Other rules
 - A frequency or a clearance is from 1 kHz to 3,000 GHz. A part of a kilohertz is refused, never
   rounded. A clearance of 0 is refused too, since it would pass a direct hit.
+- Only the second- and third-order mixes in README.md count. Higher orders and a transmitter's own
+  harmonics don't.
+- A stray never counts against one of its own sources, so 471 and 942 MHz are clean, though B - A
+  lands on A. The spacing clearance alone says how near two microphones may be, even if the pair or
+  triple clearance is wider.
+- A group that no `never-together` line names is accepted, as a label. Its microphones are taken to
+  be on with everyone, so a misspelling there can only add clashes.
+- The checker in legacy/ is the old checker, and there's no other source. It uses 100 kHz bins, is
+  given the plan's spacing and pair clearances, and knows nothing of groups.
 - A mix that comes to exactly 0 kHz isn't a signal.
 - Each stray counts once for each microphone that it lands on. Two close carriers are one clash.
 - Clashes are listed by the frequency of the microphone that they land on.

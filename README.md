@@ -59,6 +59,9 @@ clearance to another microphone, and all the microphones involved can be on at o
 | pair | A + B, A - B, 2A + B, 2A - B, A - 2B |
 | triple | A + B + C, A + B - C, C - A - B |
 
+Only these count. Higher orders, such as 3A - 2B, and a transmitter's own harmonics, such as 2A,
+don't.
+
 ## What's proved
 The proofs start from the words on each line of a plan, and stop at the values that get printed.
 They say nothing of a run that panics or runs out of memory. Most are stated in src/guarantees.stet,

@@ -94,7 +94,27 @@ test "acts that are never on together can share a channel" with scenarios {
   })
 }
 
-// NOTES.md asks the owner whether these should be clashes.
+test "a group that no never-together line names is only a label" with scenarios {
+  with_tool(() => {
+    write_plan("p", ["mic a 600 MHz one", "mic b 600 MHz two"])
+    expect run_command("check p") == printed(1, [
+      "spacing: a at 600.000 MHz, 0 kHz from b at 600.000 MHz (needs 300 kHz)",
+      "Not clean: 1 clash (1 spacing) among 2 microphones.",
+      "Best removal: any one of a, b, which clears 1 of 1.",
+    ])
+  })
+}
+
+test "higher orders and harmonics don't count" with scenarios {
+  with_tool(() => {
+    write_plan("fifth_order", ["mic a 600 MHz", "mic b 601 MHz", "mic c 603 MHz"])
+    write_plan("harmonic", ["mic a 200 MHz", "mic b 600 MHz", "mic c 611 MHz"])
+    for name in ["fifth_order", "harmonic"] {
+      expect run_command("check {name}") == printed(0, ["Clean: no clashes among 3 microphones."])
+    }
+  })
+}
+
 test "a stray isn't counted against one of its own sources" with scenarios {
   with_tool(() => {
     write_plan("octave", ["mic a 471 MHz", "mic b 942 MHz"])
