@@ -178,3 +178,47 @@ pub fn summary_lines(hits: [Hit], packs: [Int]) -> List<Text> {
     "Best removal: {choice}, which clears {most.with_commas()} of {hits.size.with_commas()}.",
   ]
 }
+
+// Where a signal is, in the cases in which a slip in the search would show.
+type Boundary = just_too_near | just_clear | at_zero
+
+// Returns each mix, as its factors in order, that this show has at a boundary of some victim.
+fn Show.boundaries(self) -> List<(List<Int>, Boundary)> {
+  var found = List<(List<Int>, Boundary)>()
+  packs = List.filled_by(@packs.size, pack => pack)
+  for factors in all_factors(packs.size, 3) {
+    sources = packs.filter(pack => factors[pack] != 0)
+    if sources.is_empty() { continue }
+    signal = sources.sum(pack => factors[pack] * @packs[pack].khz)
+    clearance = [@spacing, @pair, @triple][sources.size - 1]
+    for victim in packs {
+      gap = (signal - @packs[victim].khz).abs()
+      boundary: Boundary = if signal == 0 and gap < clearance {
+        :at_zero
+      } else if signal > 0 and gap == clearance - 1 {
+        :just_too_near
+      } else if signal > 0 and gap == clearance {
+        :just_clear
+      } else {
+        continue
+      }
+
+      if not sources.has(victim) and @are_on_together(sources + [victim]) {
+        found.push((sources.map(pack => factors[pack]).sorted(), boundary))
+      }
+    }
+  }
+
+  found
+}
+
+test "full shows reach both sides of every mix's clearance, and the mixes that come to zero" {
+  reached =
+    Set.of(List.filled_by(300, seed => u32(seed)).flat_map(seed => full_show(seed).boundaries()))
+  pairs: List<List<Int>> = [[1, 1], [-1, 1], [1, 2], [-1, 2], [-2, 1]]
+  triples: List<List<Int>> = [[1, 1, 1], [-1, 1, 1], [-1, -1, 1]]
+  for mix in pairs + triples + [[1]] {
+    expect reached.has((mix, :just_too_near)) and reached.has((mix, :just_clear))
+    expect reached.has((mix, :at_zero)) == (mix[0] < 0)
+  }
+}
