@@ -17,8 +17,8 @@ test "a plan is wrongly clean when the old check passes it and the model doesn't
 // missed.
 test "with no rounding or groups, the C code misses triples and nothing else" (show: Show) {
   packs = show.packs.map(pack => Pack { ..pack, act: :everyone })
-  text = Show { ..show, packs, apart: [] }.text()
-  comparison = Comparison.of(plan_file.parse(text.replace(" kHz", "00 kHz")))
+  text = Show { ..show, packs, apart: [], step: show.step - show.step % 100 }.text()
+  comparison = Comparison.of(plan_file.parse(text))
   findings = comparison.verdict.findings
   expect comparison.outcome != :false_alarm
   expect (comparison.outcome == :both_clash) == (findings.has(:spacing) or findings.has(:pair))

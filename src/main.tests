@@ -81,7 +81,7 @@ test "check prints the model's report, with any microphones left out" (
     expect lines.size == hits.size + summary.size and lines[hits.size..] == summary
     expect lines[..hits.size].sorted() == hits.map(hit => show.hit_line(hit)).sorted()
 
-    by_frequency = hits.sorted_by(hit => (show.packs[hit.victim].khz, hit.victim))
+    by_frequency = hits.sorted_by(hit => (show.khz(hit.victim), hit.victim))
     expect lines[..hits.size].map(line => victim_of(line))
       == by_frequency.map(hit => "m{hit.victim}")
   })

@@ -1,11 +1,19 @@
 // Generated shows, and a slow model of their clashes that calls none of the program's code.
 import random
 
-// A narrow band makes near misses common, and lets every kind of mix land on a microphone.
+// Channel N is at N steps, so any mix of channels is a whole number of steps too. Having few makes
+// near misses common, and lets every kind of mix land on a microphone.
 pub type Channel = Int where 1 <= it <= 60
+pub type Step = Int where 25_000 <= it <= 7_000_000 / 60  // In kHz, for channels of 25 to 7000 MHz.
+
+// A clearance of this width covers gaps of fewer steps. The tightest that does so ends a kilohertz
+// past the last such gap, and the widest ends exactly on the next, so each tries one side of an
+// edge.
 pub type Width = Int where 1 <= it <= 4
+pub type Fit = tightest | widest
+
 pub type Act = everyone | support | headliner | encore
-pub data Pack { khz: Channel, act: Act }
+pub data Pack { channel: Channel, act: Act }
 pub type Packs = List<Pack> where it.size <= 7
 
 // A name on a never-together line.
@@ -14,18 +22,44 @@ pub type PackNumber = Int where 0 <= it < 7
 pub type Apart = List<List<Name>> where it.size <= 4
 
 // `apart` may hold any names. The show's plan has just those that a plan may have.
-pub data Show { packs: Packs, apart: Apart, spacing: Width, pair: Width, triple: Width }
+pub data Show {
+  packs: Packs,
+  apart: Apart,
+  spacing: Width,
+  pair: Width,
+  triple: Width,
+  step: Step,
+  fit: Fit,
+}
+
+pub fn Show.khz(self, pack: Int) -> Int { @packs[pack].channel * @step }
+
+// The clearance in kHz, for a signal with this many sources.
+fn Show.clearance(self, sources: Int) -> Int {
+  width = [@spacing, @pair, @triple][sources - 1]
+  match @fit {
+    :tightest => (width - 1) * @step + 1
+    :widest => width * @step
+  }
+}
 
 // Generated shows lean toward few packs on the lowest channels, so this one fills the band.
 pub fn full_show(seed: u32) -> Show {
   var rng = random.new(seed)
-  packs = List.filled_by(7, _ => Pack { khz: 1 + rng.below(60), act: Act.all[rng.below(4)] })
+  packs = List.filled_by(7, _ => Pack { channel: 1 + rng.below(60), act: Act.all[rng.below(4)] })
   apart = List.filled_by(rng.below(4), _ => List.filled_by(2 + rng.below(3), _ => {
     if rng.below(2) == 0 { Name.pack(rng.below(7)) } else { Name.act(Act.all[1 + rng.below(3)]) }
   }))
 
   widths = List.filled_by(3, _ => 1 + rng.below(4))
-  Show { packs, apart, spacing: widths[0], pair: widths[1], triple: widths[2] }
+  (step, fit) = (25_000 + rng.below(90_000), Fit.all[rng.below(2)])
+  Show { packs, apart, spacing: widths[0], pair: widths[1], triple: widths[2], step, fit }
+}
+
+// The first 300 full shows, each with both fits.
+pub fn full_shows() -> List<Show> {
+  shows = List.filled_by(300, seed => full_show(u32(seed)))
+  shows.flat_map(show => Fit.all.map(fit => Show { ..show, fit }))
 }
 
 fn Name.word(self) -> Text {
@@ -69,14 +103,14 @@ fn Show.never_together(self) -> List<List<Name>> {
 // Returns the show as the lines of a plan, in which pack N is named mN.
 pub fn Show.lines(self) -> List<Text> {
   var lines: List<Text> = [
-    "clearance spacing {@spacing} kHz",
-    "clearance pair {@pair} kHz",
-    "clearance triple {@triple} kHz",
+    "clearance spacing {@clearance(1)} kHz",
+    "clearance pair {@clearance(2)} kHz",
+    "clearance triple {@clearance(3)} kHz",
   ]
 
   for index, pack in @packs {
     group = if pack.act == :everyone { "" } else { pack.act.name }
-    lines.push("mic m{index} {pack.khz} kHz {group}")
+    lines.push("mic m{index} {@khz(index)} kHz {group}")
   }
 
   lines + @never_together().map(names => never_together_line(names))
@@ -114,17 +148,16 @@ pub fn Show.hits(self) -> List<Hit> {
     var sources = List<Int>(), signal = 0
     for index, factor in factors {
       if factor != 0 { sources.push(index) }
-      signal += factor * @packs[index].khz
+      signal += factor * @khz(index)
     }
 
-    for victim, pack in @packs {
+    for victim in 0..@packs.size {
       if signal <= 0 or sources.has(victim) { continue }
-      gap = (signal - pack.khz).abs()
+      is_near = (signal - @khz(victim)).abs() < @clearance(sources.size)
       is_hit = match sources {
         // Two close carriers are one clash, which lands on the higher.
-        [only] => factors[only] == 1 and gap < @spacing and (signal, only) < (pack.khz, victim)
-        [_, _] => gap < @pair
-        else => gap < @triple
+        [only] => is_near and factors[only] == 1 and (signal, only) < (@khz(victim), victim)
+        else => is_near
       }
 
       if is_hit and @are_on_together(sources + [victim]) { hits.push(Hit { factors, victim }) }
@@ -147,18 +180,18 @@ pub fn Show.hit_line(self, hit: Hit) -> Text {
   sources = List
     .filled_by(@packs.size, pack => pack)
     .filter(pack => hit.factors[pack] != 0)
-    .sorted_by(pack => (-hit.factors[pack], @packs[pack].khz))
-  stray = sources.sum(pack => hit.factors[pack] * @packs[pack].khz)
+    .sorted_by(pack => (-hit.factors[pack], @khz(pack)))
+  stray = sources.sum(pack => hit.factors[pack] * @khz(pack))
   terms = sources.map(pack => {
     factor = hit.factors[pack]
     sign = if factor > 0 { "+" } else { "-" }
-    "{sign} {if factor.abs() == 2 { "2 x " } else { "" }}{mhz(@packs[pack].khz)} (m{pack})"
+    "{sign} {if factor.abs() == 2 { "2 x " } else { "" }}{mhz(@khz(pack))} (m{pack})"
   })
 
   signal = if sources is [only] { "m{only} at" } else { "{terms.join(" ").trim_prefix("+ ")} =" }
-  victim_khz = @packs[hit.victim].khz
+  victim_khz = @khz(hit.victim)
   landing = "{(stray - victim_khz).abs()} kHz from m{hit.victim} at {mhz(victim_khz)} MHz"
-  clearance = [@spacing, @pair, @triple][sources.size - 1]
+  clearance = @clearance(sources.size)
   "{hit.kind()}: {signal} {mhz(stray)} MHz, {landing} (needs {clearance} kHz)"
 }
 
@@ -189,10 +222,10 @@ fn Show.boundaries(self) -> List<(List<Int>, Boundary)> {
   for factors in all_factors(packs.size, 3) {
     sources = packs.filter(pack => factors[pack] != 0)
     if sources.is_empty() { continue }
-    signal = sources.sum(pack => factors[pack] * @packs[pack].khz)
-    clearance = [@spacing, @pair, @triple][sources.size - 1]
+    signal = sources.sum(pack => factors[pack] * @khz(pack))
+    clearance = @clearance(sources.size)
     for victim in packs {
-      gap = (signal - @packs[victim].khz).abs()
+      gap = (signal - @khz(victim)).abs()
       boundary: Boundary = if signal == 0 and gap < clearance {
         :at_zero
       } else if signal > 0 and gap == clearance - 1 {
@@ -213,8 +246,7 @@ fn Show.boundaries(self) -> List<(List<Int>, Boundary)> {
 }
 
 test "full shows reach both sides of every mix's clearance, and the mixes that come to zero" {
-  reached =
-    Set.of(List.filled_by(300, seed => u32(seed)).flat_map(seed => full_show(seed).boundaries()))
+  reached = Set.of(full_shows().flat_map(show => show.boundaries()))
   pairs: List<List<Int>> = [[1, 1], [-1, 1], [1, 2], [-1, 2], [-2, 1]]
   triples: List<List<Int>> = [[1, 1, 1], [-1, 1, 1], [-1, -1, 1]]
   for mix in pairs + triples + [[1]] {

@@ -60,10 +60,10 @@ test "any never-together lines keep apart just those that they name" (drawn: Sho
 
 test "every line of up to four names is read as the model reads it, or else refused" {
   packs = [
-    Pack { khz: 1, act: :support },
-    Pack { khz: 2, act: :support },
-    Pack { khz: 3, act: :headliner },
-    Pack { khz: 4, act: :everyone },
+    Pack { channel: 1, act: :support },
+    Pack { channel: 2, act: :support },
+    Pack { channel: 3, act: :headliner },
+    Pack { channel: 4, act: :everyone },
   ]
 
   // There's no m4, and no encore.
@@ -76,7 +76,7 @@ test "every line of up to four names is read as the model reads it, or else refu
     :act(:headliner),
     :act(:encore),
   ]
-  bare = Show { packs, apart: [], spacing: 1, pair: 1, triple: 1 }
+  bare = Show { packs, apart: [], spacing: 1, pair: 1, triple: 1, step: 25_000, fit: :widest }
   var lines: List<List<Name>> = [[]]
   for size in 1..=4 {
     lines = lines.flat_map(line => names.map(name => line + [name]))

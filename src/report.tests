@@ -18,7 +18,7 @@ fn work_out(sum: Str, show: Show) -> Int {
       factor *= 2
     } else if word.starts_with("(") {
       index = word[2..word.size - 1].to_int() else panic("packs are named mN")
-      if show.packs[index].khz != khz { panic("{word} has the wrong frequency in {sum}") }
+      if show.khz(index) != khz { panic("{word} has the wrong frequency in {sum}") }
       total += factor * khz
     } else {
       khz = printed_khz(word)

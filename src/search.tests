@@ -1,4 +1,4 @@
-import ./model { Hit, Show, full_show }
+import ./model { Fit, Hit, Show, full_shows }
 import ./plan_file
 
 fn number_of(mic: Mic) -> Int { mic.name[1..].to_int() else panic("packs are named mN") }
@@ -15,15 +15,13 @@ fn found_hits(show: Show) -> List<Hit> {
   hits.sorted()
 }
 
-test "the search finds the model's clashes, each once" (show: Show) {
+test "the search finds the model's clashes, each once" (drawn: Show) {
+  show = Show { ..drawn, fit: each(Fit.all) }
   expect found_hits(show) == show.hits()
 }
 
 test "the same goes for full shows" {
-  for seed in 0..300 {
-    show = full_show(u32(seed))
-    expect found_hits(show) == show.hits()
-  }
+  for show in full_shows() { expect found_hits(show) == show.hits() }
 }
 
 test "the largest frequencies and clearances don't overflow" {
