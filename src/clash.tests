@@ -7,9 +7,10 @@ fn hits(signal: Signal, khz: Khz) -> Bool {
 }
 
 test "each mix has the frequency that its name says" {
-  (a, b, c) = (mic("a", 500), mic("b", 30), mic("c", 2))
-  expect PairMix.all.map(mix => Signal.pair(mix, a, b).khz()) == [530, 470, 1030, 970, 440]
-  expect TripleMix.all.map(mix => Signal.triple(mix, a, b, c).khz()) == [532, 528, -528]
+  (a, b, c) = (mic("a", 500_000), mic("b", 30_000), mic("c", 25_002))
+  expect PairMix.all.map(mix => Signal.pair(mix, a, b).khz())
+    == [530_000, 470_000, 1_030_000, 970_000, 440_000]
+  expect TripleMix.all.map(mix => Signal.triple(mix, a, b, c).khz()) == [555_002, 504_998, -504_998]
 }
 
 test "a gap of exactly the clearance is enough, and a kilohertz less isn't" {

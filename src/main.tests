@@ -190,12 +190,12 @@ test "compare gives a reason and an example for every kind that was missed" with
   })
 }
 
-table Sample | mics: Str                                      | has_clash: Bool | is_wrongly_clean: Bool {
-  fine       | "mic a 600 MHz\nmic b 601 MHz"                 | false           | false
-  acts       | "mic a 1 MHz\nmic b 1 MHz\nnever-together a b" | false           | false
-  close      | "mic a 600 MHz\nmic b 600.100 MHz"             | true            | false
-  rounded    | "mic a 600.049 MHz\nmic b 600.250 MHz"         | true            | true
-  broken     | "mic a"                                        | false           | false
+table Sample | mics: Str                              | has_clash: Bool | is_wrongly_clean: Bool {
+  fine       | "mic a 600 MHz\nmic b 601 MHz"         | false           | false
+  acts       | "mic a 31 MHz\nmic b 31 MHz\nnever-together a b" | false | false
+  close      | "mic a 600 MHz\nmic b 600.100 MHz"     | true            | false
+  rounded    | "mic a 600.049 MHz\nmic b 600.250 MHz" | true            | true
+  broken     | "mic a"                                | false           | false
 }
 
 type Samples = List<Sample> where 1 <= it.size <= 8

@@ -32,7 +32,7 @@ test "a comment can't hide a microphone behind a rarer kind of line break" {
 }
 
 test "never-together keeps apart every two names on its own line, and no others" {
-  mics = "mic a 1 MHz one\nmic b 2 MHz two\nmic c 3 MHz\nmic d 4 MHz\nmic e 5 MHz one\n"
+  mics = "mic a 31 MHz one\nmic b 32 MHz two\nmic c 33 MHz\nmic d 34 MHz\nmic e 35 MHz one\n"
   plan = parse("never-together one two c\nnever-together c d\n{mics}{clearances}")
   partners = plan.mics.map(mic => {
     plan.mics.filter(other => plan.rules.can_meet(mic, other)).map(other => other.name).join("")
@@ -125,7 +125,7 @@ test "a group can't be split in two by a difference that can't be seen" {
 
 test "any name will do if it's always typed in the same way, and a comment can have any space" {
   name = each("Zoe\u{308}", "\u{1f399}\u{fe0f}", "A")
-  mics = "mic a 1 MHz\nmic b 2 MHz {name}\nmic c 3 MHz {name}"
+  mics = "mic a 31 MHz\nmic b 32 MHz {name}\nmic c 33 MHz {name}"
   expect refusal("{mics}\nnever-together a {name} # 2\u{a0}MHz") is none
 }
 
@@ -143,7 +143,7 @@ fn chars_with(property: Str) -> List<Char> {
 }
 
 test "a plan means what it looks like, or else is refused" {
-  sample = "{clearances}mic a 1 MHz Zoë\nmic b 2 MHz Zoë #é\nmic é 3 MHz\nnever-together Zoë é\n"
+  sample = "{clearances}mic a 31 MHz Zoë\nmic b 32 MHz Zoë #é\nmic é 33 MHz\nnever-together Zoë é\n"
   expect meaning(sample) is not none
 
   for (at, _) in unicode.char_indices(sample) {

@@ -25,11 +25,20 @@ test "the same goes for full shows" {
 }
 
 test "the largest frequencies and clearances don't overflow" {
+  // Three carriers, six of 2A - B and three of A + B - C. The widest clearances also take in three
+  // of A + B, six of 2A + B and A + B + C.
+  (clearance, count) = each((7000, 12), (3_000_000, 22))
   var text = ""
-  for kind in ["spacing", "pair", "triple"] { text.add("clearance {kind} 3000000 MHz\n") }
-  for name in ["a", "b", "c", "d"] { text.add("mic {name} 3000000 MHz\n") }
+  for kind in ["spacing", "pair", "triple"] { text.add("clearance {kind} {clearance} MHz\n") }
+  for name in ["a", "b", "c", "d"] { text.add("mic {name} 7000 MHz\n") }
   plan = plan_file.parse(text)
+  expect clashes_on(plan, plan.mics[3]).size == count
+}
 
-  // Three carriers, six of 2A - B and three of A + B - C.
-  expect clashes_on(plan, plan.mics[3]).size == 12
+// The strays of a generated show are never this low.
+test "a stray of one kilohertz counts, and a mix that comes to zero doesn't" {
+  (b, count) = each(("600.001", 1), ("600.000", 0))
+  clearances = "clearance spacing 1 kHz\nclearance pair 30 MHz\nclearance triple 1 kHz"
+  plan = plan_file.parse("{clearances}\nmic low 25 MHz\nmic a 600 MHz\nmic b {b} MHz")
+  expect clashes_on(plan, plan.mics[0]).size == count
 }
