@@ -4,9 +4,11 @@ import ./model { PackNumber, Show, full_show, summary_lines }
 
 fn with_tool(scene: fn()) { scenarios.run(main, autostart: false, scene) }
 
+const usual_clearances =
+  "clearance spacing 300 kHz\nclearance pair 100 kHz\nclearance triple 50 kHz\n"
+
 fn write_plan(name: Str, lines: [Str]) {
-  clearances = "clearance spacing 300 kHz\nclearance pair 100 kHz\nclearance triple 50 kHz\n"
-  write_file(name, "{lines.join("\n")}\n{clearances}")
+  write_file(name, "{lines.join("\n")}\n{usual_clearances}")
 }
 
 fn printed(exit_code: u8, lines: [Str]) -> CommandResult {
@@ -135,6 +137,59 @@ test "a plan that can't be read gets no verdict" with scenarios {
       == refused("empty: there's no line like: clearance spacing 100 kHz")
     expect run_command("check missing") == refused("missing: no such file or folder")
     expect run_command("check").exit_code == 2
+  })
+}
+
+const limit = "but a microphone has to be from 25 to 7000 MHz"
+
+test "a plan with a slipped unit gets no verdict" with scenarios {
+  with_tool(() => {
+    write_file(
+      "show.plan",
+      "{usual_clearances}mic lead 606 MHz\nmic guitar 607 MHz\nmic bass 608 kHz\n",
+    )
+    write_file("good.plan", "{usual_clearances}mic lead 606 MHz\nmic guitar 607 MHz\n")
+    refusal = refused("show.plan:6: bass is at 608 kHz, {limit}")
+    expect run_command("check show.plan") == refusal
+    expect run_command("compare show.plan good.plan") == CommandResult {
+      ..refusal,
+      stdout: "good.plan: clean, as the old check said\n"
+        + "The old check wrongly called 0 of 1 plan clean (1 more couldn't be read)\n",
+    }
+  })
+}
+
+test "leaving out the microphone whose unit has slipped doesn't help" with scenarios {
+  with_tool(() => {
+    mics = "mic bass 608080 MHz band\nmic lead 606000 kHz\nmic guitar 607040 kHz\n"
+    write_file("show.plan", "{usual_clearances}{mics}")
+    expect run_command("check show.plan --without bass")
+      == refused("show.plan:4: bass is at 608080 MHz, {limit}")
+  })
+}
+
+test "a microphone can be at 25 or 7000 MHz, and not a kilohertz beyond" with scenarios {
+  with_tool(() => {
+    write_file("edges.plan", "{usual_clearances}mic low 25000 kHz\nmic high 7000 MHz\n")
+    write_file("low.plan", "{usual_clearances}mic low 24.999 MHz\n")
+    write_file("high.plan", "{usual_clearances}mic high 7000001 kHz\n")
+    expect run_command("check edges.plan") == printed(0, ["Clean: no clashes among 2 microphones."])
+    expect run_command("check low.plan") == refused("low.plan:4: low is at 24.999 MHz, {limit}")
+    expect run_command("check high.plan") == refused("high.plan:4: high is at 7000001 kHz, {limit}")
+  })
+}
+
+test "a stray counts even where no microphone can be" with scenarios {
+  with_tool(() => {
+    clearances = "clearance spacing 1 kHz\nclearance pair 100 kHz\nclearance triple 1 kHz"
+    write_file("stray.plan", "{clearances}\nmic a 25 MHz\nmic b 600 MHz\nmic c 624.950 MHz\n")
+    expect run_command("check stray.plan") == printed(1, [
+      "pair: 624.950 (c) - 600.000 (b) = 24.950 MHz, 50 kHz from a at 25.000 MHz (needs 100 kHz)",
+      "pair: 624.950 (c) - 25.000 (a) = 599.950 MHz, 50 kHz from b at 600.000 MHz (needs 100 kHz)",
+      "pair: 25.000 (a) + 600.000 (b) = 625.000 MHz, 50 kHz from c at 624.950 MHz (needs 100 kHz)",
+      "Not clean: 3 clashes (3 pair) among 3 microphones.",
+      "Best removal: any one of a, b, c, which clears 3 of 3.",
+    ])
   })
 }
 
