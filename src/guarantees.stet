@@ -39,6 +39,21 @@ pub proof fn the_lines_say_who_can_meet(lines: [List<Str>], a: Mic, b: Mic) {
   }
 }
 
+// Does one of these lines put a microphone at this number, in this unit?
+spec fn has_mic_at(lines: [List<Str>], number: Str, unit: Str) -> Bool {
+  any words in lines {
+    words is ["mic", _, its_number, its_unit, ..]
+      and its_number == number
+      and its_unit.lower_ascii() == unit
+  }
+}
+
+// No number is a microphone's frequency in both units, whatever else the two plans have in them.
+pub proof fn a_slip_of_the_unit_is_refused(one: [List<Str>], other: [List<Str>], number: Str) {
+  require has_mic_at(one, number, "khz"), has_mic_at(other, number, "mhz")
+  claim not (from_words(one) returns _ and from_words(other) returns _)
+}
+
 pub proof fn a_removal_clears_its_own_clashes_and_creates_none(
   plan: Plan,
   name: Text,

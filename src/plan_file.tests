@@ -103,6 +103,18 @@ test "a line that can't be understood is refused, and never skipped" {
   expect refusal("mic a 600 MHz\nnever-together a") == (2, :bad_never_together_line)
 }
 
+test "changing the unit of any one microphone gets a plan refused" (drawn: Show, seed: u32) {
+  show = each(drawn, full_show(seed))
+  for pack in 0..show.packs.size {
+    khz = show.khz(pack)
+    for (number, unit, slip) in [("{khz}", "kHz", "MHz"), (frequency.as_mhz(khz), "MHz", "kHz")] {
+      (text, mic) = (show.text(), "mic m{pack} {khz} kHz")
+      expect meaning(text.replace(mic, "mic m{pack} {number} {unit}")) is not none
+      expect meaning(text.replace(mic, "mic m{pack} {number} {slip}")) is none
+    }
+  }
+}
+
 test "nothing can be given twice, so no line overrides another" {
   expect refusal("clearance pair 100 kHz") == (3, :repeated_clearance("pair"))
   expect refusal("mic a 600 MHz\nmic a 601 MHz") == (2, :repeated_name("a"))
