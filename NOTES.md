@@ -1,9 +1,7 @@
 # Notes
 
 ## Open questions
-- **Should a frequency outside the microphone bands be refused?** The spec gives no band, so we
-  don't. A slip of the unit, as in `606 kHz` or `606.000 kHz`, puts that microphone far from the
-  others, and can hide its clashes.
+None.
 
 ## Rules that must always hold
 1. A plan is never called clean while a signal lands too near another microphone that can be on
@@ -14,10 +12,17 @@
 5. List order never changes the verdict.
 6. The suggested removal clears as many clashes as it says, and no other single removal clears more.
 7. A plan is listed as wrongly called clean exactly when the old check passes it and it has a clash.
+8. If a plan is accepted, changing kHz to MHz, or MHz to kHz, on any one of its microphones gets it
+   refused.
+9. The limit on a microphone's frequency only refuses plans. It changes no answer for a plan whose
+   microphones are all within it, and a stray outside it still counts.
 
 ## Other rules
-- A frequency or a clearance is from 1 kHz to 3,000 GHz. A part of a kilohertz is refused, never
-  rounded. A clearance of 0 is refused too, since it would pass a direct hit.
+- A clearance is from 1 kHz to 3,000 GHz. One of 0 is refused, since it would pass a direct hit. A
+  part of a kilohertz is refused in any amount, never rounded.
+- A microphone outside 25 to 7000 MHz is reported with its line, its name and its amount as typed,
+  even if `--without` names it. An amount that isn't whole kilohertz from 1 kHz to 3,000 GHz is
+  reported as that instead.
 - Only the second- and third-order mixes in README.md count. Higher orders and a transmitter's own
   harmonics don't.
 - A stray never counts against one of its own sources, so 471 and 942 MHz are clean, though B - A

@@ -50,6 +50,10 @@ A plan with more clashes takes longer. 600 that take turns in acts of ten take u
 A `mic` has a one-word name, a frequency in MHz or kHz, and perhaps a group. `never-together` lists
 groups or microphones of which no two are ever on at once. All others are taken to be on together.
 
+A microphone has to be from 25 to 7000 MHz, both included, in whichever unit it's written. A plan
+with one outside that is refused, which catches a slip such as 608 kHz for 608 MHz. A wrong digit,
+or a wrong unit on a clearance, can't be told from a right one.
+
 All three clearances are required. It's a clash when one of these signals is nearer than its
 clearance to another microphone, and all the microphones involved can be on at once:
 
@@ -73,6 +77,8 @@ and src/plan_format.stet says what a line means.
 - Two microphones are kept apart exactly when one `never-together` line has two different names, one
   for each of them. That may be the microphone's own name or its group's.
 - Any frequency that's spelled like 606125 kHz or 606.125 MHz is read exactly.
+- Each of its microphones is from 25 to 7000 MHz. Changing kHz to MHz, or MHz to kHz, on any one of
+  them gets the plan refused, however the number is spelled.
 
 **Clashes.**
 - In a plan that's called clean, none of the signals above is too near another microphone that can

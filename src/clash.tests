@@ -1,8 +1,10 @@
+import ./frequency { MicKhz }
+
 const clearances = Clearances { spacing: 300, pair: 100, triple: 50 }
 
-fn mic(name: Str, khz: Khz) -> Mic { Mic { name, khz } }
+fn mic(name: Str, khz: MicKhz) -> Mic { Mic { name, khz } }
 
-fn hits(signal: Signal, khz: Khz) -> Bool {
+fn hits(signal: Signal, khz: MicKhz) -> Bool {
   Clash { signal, victim: mic("victim", khz) }.breaks(Rules { clearances })
 }
 

@@ -4,6 +4,13 @@ const max_khz = 3_000_000_000  // Radio ends at 3,000 GHz.
 
 pub type Khz = Int where 1 <= it <= max_khz
 
+// Where a microphone can be. The ends are less than a thousand times apart, so a frequency with the
+// wrong unit is always outside.
+pub const min_mic_mhz = 25
+pub const max_mic_mhz = 7000
+
+pub type MicKhz = Int where min_mic_mhz * 1000 <= it <= max_mic_mhz * 1000
+
 type Megahertz = Decimal(3)
 type Kilohertz = Decimal(0)
 
@@ -27,4 +34,10 @@ pub proof fn what_is_written_reads_back(khz: Khz) {
 // The round trip alone would allow `read` and `as_mhz` to share a wrong scale.
 pub proof fn a_megahertz_is_a_thousand_kilohertz(khz: Khz) {
   claim as_mhz(khz) == "{khz / 1000}.{(khz % 1000).zero_pad(3)}"
+}
+
+pub proof fn the_unit_scales_any_number(number: Str) {
+  claim if read(number, "khz") is some(khz) and read(number, "mhz") is some(slipped) {
+    slipped == 1000 * khz
+  }
 }

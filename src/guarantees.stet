@@ -1,5 +1,6 @@
 // The rules in NOTES.md, as claims about the functions that the commands call.
 import ./clash { Clash, Kind, Signal, Term }
+import ./frequency
 import ./plan { Mic, Plan, Rules }
 import ./plan_file { from_words }
 import ./plan_format
@@ -52,6 +53,8 @@ spec fn has_mic_at(lines: [List<Str>], number: Str, unit: Str) -> Bool {
 pub proof fn a_slip_of_the_unit_is_refused(one: [List<Str>], other: [List<Str>], number: Str) {
   require has_mic_at(one, number, "khz"), has_mic_at(other, number, "mhz")
   claim not (from_words(one) returns _ and from_words(other) returns _)
+
+  frequency.the_unit_scales_any_number(number)
 }
 
 pub proof fn a_removal_clears_its_own_clashes_and_creates_none(

@@ -1,8 +1,8 @@
 // A channel plan: the microphones, and the rules that they're checked by.
-import ./frequency { Khz }
+import ./frequency { Khz, MicKhz }
 
 // A microphone is known by its name. One with no group can be on at any time.
-pub data Mic { name: Text, khz: Khz, group: Text? = none }
+pub data Mic { name: Text, khz: MicKhz, group: Text? = none }
 
 // How far a microphone has to be from another's carrier, and from the strays of a pair or a triple.
 pub data Clearances { spacing: Khz, pair: Khz, triple: Khz }

@@ -1,6 +1,6 @@
 // Reads a saved plan. README.md describes the format. The lines may come in any order.
 import unicode
-import ./frequency { Khz }
+import ./frequency { Khz, MicKhz, max_mic_mhz, min_mic_mhz }
 import ./plan { Clearances, Mic, Plan, Rules }
 import ./plan_format { gives_clearance, gives_mic, is_understood, keeps_apart }
 
@@ -12,6 +12,7 @@ pub type Problem =
   | bad_mic_line
   | bad_never_together_line
   | bad_amount(Text)
+  | mic_out_of_range(name: Text, amount: Text)
   | repeated_clearance(Text)
   | missing_clearance(Text)
   | repeated_name(Text)
@@ -29,6 +30,8 @@ pub fn Problem.message(self) -> Text {
     :bad_mic_line => "expected: mic NAME NUMBER kHz|MHz [GROUP]"
     :bad_never_together_line => "expected: never-together NAME NAME..."
     :bad_amount(amount) => "{amount} isn't a whole number of kHz from 1 kHz to 3000000 MHz"
+    :mic_out_of_range(name, amount) =>
+      "{name} is at {amount}, but a microphone has to be from {min_mic_mhz} to {max_mic_mhz} MHz"
     :repeated_clearance(kind) => "the {kind} clearance is given twice"
     :missing_clearance(kind) => "there's no line like: clearance {kind} 100 kHz"
     :repeated_name(name) => "{name} is listed twice"
@@ -192,6 +195,10 @@ fn read_amount(number: Str, unit: Str) -> Khz {
   frequency.read(number, unit) else fail Problem.bad_amount("{number} {unit}")
 }
 
+fn read_mic_khz(name: Str, number: Str, unit: Str) -> MicKhz {
+  MicKhz.of(read_amount(number, unit)) else fail Problem.mic_out_of_range(name, "{number} {unit}")
+}
+
 fn Draft.add_clearance(edit self, words: [Str]) {
   [kind, number, unit] = words else fail Problem.bad_clearance_line
   if kind is not "spacing" | "pair" | "triple" { fail Problem.bad_clearance_line }
@@ -201,8 +208,8 @@ fn Draft.add_clearance(edit self, words: [Str]) {
 
 fn Draft.add_mic(edit self, line_number: Int, words: [Str]) {
   mic = match words {
-    [name, number, unit] => Mic { name, khz: read_amount(number, unit) }
-    [name, number, unit, group] => Mic { name, khz: read_amount(number, unit), group }
+    [name, number, unit] => Mic { name, khz: read_mic_khz(name, number, unit) }
+    [name, number, unit, group] => Mic { name, khz: read_mic_khz(name, number, unit), group }
     else => fail Problem.bad_mic_line
   }
 

@@ -103,6 +103,27 @@ test "a line that can't be understood is refused, and never skipped" {
   expect refusal("mic a 600 MHz\nnever-together a") == (2, :bad_never_together_line)
 }
 
+test "a microphone is accepted from 25 to 7000 MHz in either unit, and a clearance anywhere" (
+  drawn: Khz,
+) {
+  khz = each(drawn, drawn % 8_000_000 + 1, 1, 24_999, 25_000, 7_000_000, 7_000_001, 3_000_000_000)
+  amount = each("{khz} kHz", "+0{khz}.0 KHZ", "{frequency.as_mhz(khz)} MHz", "{khz}e-3 mhz")
+  mic = "mic a {amount} {each("", "band")}"
+  if 25_000 <= khz <= 7_000_000 {
+    expect parse("{mic}\n{clearances}").mics[0].khz == khz
+  } else {
+    expect refusal(mic) == (1, :mic_out_of_range("a", amount))
+  }
+
+  text = ["spacing", "pair", "triple"].map(kind => "clearance {kind} {amount}").join("\n")
+  expect parse(text).rules.clearances == Clearances { spacing: khz, pair: khz, triple: khz }
+}
+
+test "a microphone's amount that's no radio frequency is refused as that" {
+  amount = each("0 MHz", "-606 MHz", "3000001 MHz", "606.125 kHz", "0.0001 MHz", "606 GHz")
+  expect refusal("mic a {amount}") == (1, :bad_amount(amount))
+}
+
 test "changing the unit of any one microphone gets a plan refused" (drawn: Show, seed: u32) {
   show = each(drawn, full_show(seed))
   for pack in 0..show.packs.size {

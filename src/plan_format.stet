@@ -28,9 +28,10 @@ pub spec fn keeps_apart(words: [Str], one: Text, other: Text) -> Bool {
 pub spec fn is_understood(words: [Str]) -> Bool {
   match words {
     [] | ["never-together", _, _, ..] => true
-    ["clearance", "spacing" | "pair" | "triple", number, unit]
-      | ["mic", _, number, unit]
-      | ["mic", _, number, unit, _] => frequency.read(number, unit) is not none
+    ["clearance", "spacing" | "pair" | "triple", number, unit] =>
+      frequency.read(number, unit) is not none
+    ["mic", _, number, unit] | ["mic", _, number, unit, _] =>
+      frequency.read(number, unit) is some(khz) and 25_000 <= khz <= 7_000_000
     else => false
   }
 }
