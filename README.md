@@ -80,6 +80,8 @@ and src/plan_format.stet says what a line means.
 - Each of its microphones is from 25 to 7000 MHz. Changing kHz to MHz, or MHz to kHz, on any one of
   them gets the plan refused, however the number is spelled.
 
+A plan is refused for that limit only if one of its `mic` lines is outside it.
+
 **Clashes.**
 - In a plan that's called clean, none of the signals above is too near another microphone that can
   be on with its sources.
@@ -119,6 +121,7 @@ and src/plan_format.stet says what a line means.
   invisible characters are put at every place in another, which has to be refused or mean what it
   looks like.
 - Other spellings of an amount, such as 606.1 MHz, and that a part of a kilohertz is refused.
+- That microphones within the limit are accepted, and that a clearance needn't be within it.
 - The printed text, and that `main` passes on a command's exit code. All that `check` prints for a
   generated plan is compared with a slow model's report. `compare`'s closing line is tried on
   generated mixes of sample plans.

@@ -2,7 +2,9 @@
 import unicode
 import ./frequency { Khz, MicKhz, max_mic_mhz, min_mic_mhz }
 import ./plan { Clearances, Mic, Plan, Rules }
-import ./plan_format { gives_clearance, gives_mic, is_understood, keeps_apart }
+import ./plan_format {
+  gives_clearance, gives_mic, is_understood, keeps_apart, puts_mic_outside_limit,
+}
 
 pub type Problem =
   | unknown_line
@@ -107,6 +109,11 @@ pub fn from_words(lines: [List<Str>]) -> Plan {
     }
   }
 
+  // The limit refuses no plan whose microphones are all within it.
+  claim if fails InvalidPlan { problem: :mic_out_of_range(_, _), .. } {
+    lines.any(words => puts_mic_outside_limit(words))
+  }
+
   var draft = Draft {}
   for index, words in lines {
     invariant lines[..index].all(done => is_understood(done))
@@ -175,6 +182,8 @@ fn Draft.add_line(edit self, line_number: Int, words: [Str]) {
         == ((old self).keeps_apart(one, other) or keeps_apart(words, one, other))
     }
   }
+
+  claim if fails Problem.mic_out_of_range(_, _) { puts_mic_outside_limit(words) }
 
   if words.any(word => word.chars.any(char => char.is_unsafe_to_print())) {
     fail Problem.unprintable

@@ -24,6 +24,12 @@ pub spec fn keeps_apart(words: [Str], one: Text, other: Text) -> Bool {
   words is ["never-together", ..] and one != other and words[1..].has(one) and words[1..].has(other)
 }
 
+pub spec fn puts_mic_outside_limit(words: [Str]) -> Bool {
+  words is ["mic", _, number, unit, ..]
+    and frequency.read(number, unit) is some(khz)
+    and (khz < 25_000 or khz > 7_000_000)
+}
+
 // A line that's none of those has to be empty, or a misspelled one could hide a microphone.
 pub spec fn is_understood(words: [Str]) -> Bool {
   match words {
