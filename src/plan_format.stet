@@ -24,6 +24,7 @@ pub spec fn keeps_apart(words: [Str], one: Text, other: Text) -> Bool {
   words is ["never-together", ..] and one != other and words[1..].has(one) and words[1..].has(other)
 }
 
+// This file has the limit in its own numbers, so that a slip in the reader's can't change both.
 pub spec fn puts_mic_outside_limit(words: [Str]) -> Bool {
   words is ["mic", _, number, unit, ..]
     and frequency.read(number, unit) is some(khz)
