@@ -1,12 +1,16 @@
 # Notes
 
 ## Open questions
-None.
+- When `--save` rewrites `606100   kHz`, should the spaces between the number and the unit shrink to
+  one? They're kept, giving `606.300   MHz`, since the rest is to be byte for byte.
+- Should `bass can't tune to ...` give the amount as typed? It gives it as reports do, so a typed
+  `608010 kHz` is shown as `608.010 MHz`.
 
 ## Rules that must always hold
 1. A plan is never called clean while a signal lands too near another microphone that can be on
-   with its sources.
-2. Every reported clash gives arithmetic that reproduces the stray frequency exactly.
+   with its sources, or while a microphone is in a blocked band or too near one.
+2. Every reported clash gives arithmetic that reproduces the stray frequency exactly. A blocked band
+   makes no strays, so its clash gives the band and the gap.
 3. Transmitters that are never on together are never blamed together.
 4. Removing a microphone never creates a clash.
 5. List order never changes the verdict.
@@ -16,6 +20,10 @@ None.
    refused.
 9. The limit on a microphone's frequency only refuses plans. It changes no answer for a plan whose
    microphones are all within it, and a stray outside it still counts.
+10. A move clears just as many clashes as it says and creates none. It takes a microphone that may
+    move to a frequency that it can tune to.
+11. `check` on the saved plan prints just the report that `retune` ended with.
+12. The order of a plan's lines never changes the moves.
 
 ## Other rules
 - A clearance is from 1 kHz to 3,000 GHz. One of 0 is refused, since it would pass a direct hit. A
@@ -35,12 +43,20 @@ None.
 - A mix that comes to exactly 0 kHz isn't a signal.
 - Each stray counts once for each microphone that it lands on. Two close carriers are one clash.
 - Clashes are listed by the frequency of the microphone that they land on.
+- Names and labels are put in order by their bytes, so `Z` is before `a`, and `m10` before `m2`.
 - When removals tie, all of them are named, in order of name.
 - Names are compared exactly, including case. A name can't be both a microphone's and a group's.
 - A plan is refused if two of its names differ only in invisible characters or in how an accent is
   typed, or if it has a Unicode space, such as a no-break space, outside a comment.
 - A plan is refused if it gives a microphone or a clearance twice, or if a `never-together` line has
   an unknown name, a name twice, or a microphone beside its own group.
+- A band's label is apart from the names, so it may be the same as one. Bands may overlap, and each
+  has its own clash.
+- A `locked` line needs a name. It may repeat one, or have one with no tuning.
+- A tuning's step is any amount that a clearance may be. The high end needn't be on a step, and
+  then can't be tuned to.
+- A microphone that's off its tuning is reported with its own line, even if it's locked or
+  `--without` names it.
 - A `#` begins a comment only at the start of a word.
 - A line ends at LF, CR LF or CR. A plan is refused if a `#` is followed on its line by a rarer
   line break (VT, FF, NEL, U+2028 or U+2029), since a comment could then hide a microphone.
