@@ -1,6 +1,6 @@
 // What a clash is. Finding them is search.stet's job.
-import ./frequency { Khz }
-import ./plan { Clearances, Mic, Rules }
+import ./frequency { Khz, MicKhz }
+import ./plan { Band, Clearances, Mic, Rules }
 
 type Factor = Int where -2 <= it <= 2
 
@@ -20,8 +20,13 @@ pub table TripleMix | a_and_b: Factor | c: Factor {
   one_less_two      | -1              | 1
 }
 
-pub type Signal = carrier(Mic) | pair(PairMix, Mic, Mic) | triple(TripleMix, Mic, Mic, Mic)
-pub type Kind = spacing | pair | triple
+pub type Signal =
+  | carrier(Mic)
+  | pair(PairMix, Mic, Mic)
+  | triple(TripleMix, Mic, Mic, Mic)
+  | blocked(Band, MicKhz)  // A band has a signal at each of its frequencies.
+
+pub type Kind = spacing | pair | triple | blocked
 
 // A signal that lands on a microphone's channel, or too near it.
 pub data Clash { signal: Signal, victim: Mic }
@@ -35,12 +40,13 @@ pub fn Signal.khz(self) -> Int {
     :carrier(a) => a.khz
     :pair(mix, a, b) => mix.khz(a.khz, b.khz)
     :triple(mix, a, b, c) => mix.a_and_b * (a.khz + b.khz) + mix.c * c.khz
+    :blocked(_, khz) => khz
   }
 }
 
-// The arithmetic that a report shows for the signal.
+// The arithmetic that a report shows for the signal. A band has none.
 pub fn Signal.terms(self) -> List<Term> {
-  claim result.sum(term => term.factor * term.mic.khz) == @khz()
+  claim self is :blocked(_, _) or result.sum(term => term.factor * term.mic.khz) == @khz()
 
   match self {
     :carrier(a) => [Term { factor: 1, mic: a }]
@@ -50,6 +56,7 @@ pub fn Signal.terms(self) -> List<Term> {
       Term { factor: mix.a_and_b, mic: b },
       Term { factor: mix.c, mic: c },
     ]
+    :blocked(_, _) => []
   }
 }
 
@@ -58,12 +65,13 @@ pub fn Signal.kind(self) -> Kind {
     :carrier(_) => :spacing
     :pair(_, _, _) => :pair
     :triple(_, _, _, _) => :triple
+    :blocked(_, _) => :blocked
   }
 }
 
 pub fn Kind.clearance(self, clearances: Clearances) -> Khz {
   match self {
-    :spacing => clearances.spacing
+    :spacing | :blocked => clearances.spacing
     :pair => clearances.pair
     :triple => clearances.triple
   }
@@ -76,12 +84,14 @@ pub fn is_too_near(signal: Int, victim: Khz, clearance: Khz) -> Bool {
 
 fn comes_before(a: Mic, b: Mic) -> Bool { a.khz < b.khz or (a.khz == b.khz and a.name < b.name) }
 
-// A + B and B + A are one stray, and two close carriers are one clash. Only one spelling counts.
+// A + B and B + A are one stray, and two close carriers are one clash. Only one spelling counts,
+// and only the nearest frequency of a band.
 fn Clash.is_in_order(self) -> Bool {
   match @signal {
     :carrier(a) => comes_before(a, @victim)
     :pair(mix, a, b) => mix != :sum or comes_before(a, b)
     :triple(mix, a, b, c) => comes_before(a, b) and (mix != :sum or comes_before(b, c))
+    :blocked(band, khz) => khz == band.range.nearest_to(@victim.khz)
   }
 }
 
@@ -90,6 +100,7 @@ fn Clash.can_all_meet(self, rules: Rules) -> Bool {
     :carrier(a) => rules.can_meet(a, @victim)
     :pair(_, a, b) => rules.can_three_meet(a, b, @victim)
     :triple(_, a, b, c) => rules.can_four_meet(a, b, c, @victim)
+    :blocked(band, _) => rules.blocked.has(band)
   }
 }
 
@@ -108,6 +119,7 @@ pub fn Clash.mics(self) -> List<Mic> {
     :carrier(a) => [a, @victim]
     :pair(_, a, b) => [a, b, @victim]
     :triple(_, a, b, c) => [a, b, c, @victim]
+    :blocked(_, _) => [@victim]
   }
 }
 
@@ -116,5 +128,6 @@ pub spec fn Signal.comes_from(self, mics: [Mic]) -> Bool {
     :carrier(a) => mics.has(a)
     :pair(_, a, b) => mics.has(a) and mics.has(b)
     :triple(_, a, b, c) => mics.has(a) and mics.has(b) and mics.has(c)
+    :blocked(_, _) => true
   }
 }

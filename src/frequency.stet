@@ -11,6 +11,11 @@ pub const max_mic_mhz = 7000
 
 pub type MicKhz = Int where min_mic_mhz * 1000 <= it <= max_mic_mhz * 1000
 
+// The frequencies from one end to the other, both included.
+pub data Range { low: MicKhz, high: MicKhz } where low <= high
+
+pub fn Range.nearest_to(self, khz: MicKhz) -> MicKhz { khz.clamp(@low, @high) }
+
 type Megahertz = Decimal(3)
 type Kilohertz = Decimal(0)
 

@@ -193,6 +193,56 @@ test "a stray counts even where no microphone can be" with scenarios {
   })
 }
 
+test "a microphone has one clash with each band that it's in or too near" with scenarios {
+  with_tool(() => {
+    write_plan("show.plan", [
+      "blocked tv39 614 MHz to 622 MHz",
+      "blocked house 615500 kHz to 615.5 MHz",
+      "mic lead 613.700 MHz",
+      "mic spare 613.701 MHz",
+      "mic guest 615.200 MHz",
+      "mic host 615.400 MHz",
+      "mic bass 622.300 MHz",
+      "never-together lead spare",
+    ])
+
+    tv39 = "blocked: tv39 at 614.000 to 622.000 MHz"
+    expect run_command("check show.plan") == printed(1, [
+      "{tv39}, 299 kHz from spare at 613.701 MHz (needs 300 kHz)",
+      "{tv39}, 0 kHz from guest at 615.200 MHz (needs 300 kHz)",
+      "spacing: guest at 615.200 MHz, 200 kHz from host at 615.400 MHz (needs 300 kHz)",
+      "blocked: house at 615.500 to 615.500 MHz, 100 kHz from host at 615.400 MHz (needs 300 kHz)",
+      "{tv39}, 0 kHz from host at 615.400 MHz (needs 300 kHz)",
+      "Not clean: 5 clashes (1 spacing, 4 blocked) among 5 microphones.",
+      "Best removal: host, which clears 3 of 5.",
+    ])
+  })
+}
+
+test "a band makes no strays, and strays may land in it" with scenarios {
+  with_tool(() => {
+    write_plan("p", ["mic a 600 MHz", "mic b 601 MHz", "blocked tv 602 MHz to 602 MHz"])
+    expect run_command("check p") == printed(0, ["Clean: no clashes among 2 microphones."])
+  })
+}
+
+test "compare explains that the old check never looks at bands" with scenarios {
+  with_tool(() => {
+    write_plan("show.plan", [
+      "mic guitar 607 MHz",
+      "mic lead 613.900 MHz",
+      "blocked tv39 614 MHz to 622 MHz",
+    ])
+    expect run_command("compare show.plan") == printed(1, [
+      "show.plan: WRONGLY CALLED CLEAN by the old check",
+      "  1 clash (1 blocked). Best removal: lead, which clears 1 of 1.",
+      "  It never looks at blocked bands, such as:",
+      "    blocked: tv39 at 614.000 to 622.000 MHz, 100 kHz from lead at 613.900 MHz (needs 300 kHz)",
+      "The old check wrongly called 1 of 1 plan clean: show.plan",
+    ])
+  })
+}
+
 test "compare shows which plans the real C code wrongly passes, and why" with scenarios {
   with_tool(() => {
     write_plan("fine", ["mic a 600 MHz", "mic b 601 MHz"])

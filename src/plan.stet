@@ -1,5 +1,5 @@
 // A channel plan: the microphones, and the rules that they're checked by.
-import ./frequency { Khz, MicKhz }
+import ./frequency { Khz, MicKhz, Range }
 
 // A microphone is known by its name. One with no group can be on at any time.
 pub data Mic { name: Text, khz: MicKhz, group: Text? = none }
@@ -7,10 +7,14 @@ pub data Mic { name: Text, khz: MicKhz, group: Text? = none }
 // How far a microphone has to be from another's carrier, and from the strays of a pair or a triple.
 pub data Clearances { spacing: Khz, pair: Khz, triple: Khz }
 
+// Frequencies that something else is using, such as a TV channel.
+pub data Band { label: Text, range: Range }
+
 pub data Rules {
   clearances: Clearances,
   // For the name of a microphone or a group, the names that it's never on with.
   never_with: Map<Text, Set<Text>> = Map(),
+  blocked: Set<Band> = Set(),
 }
 
 // An entry counts both ways round, so the answer doesn't rely on how the map was filled.

@@ -1,7 +1,7 @@
 // Reads a saved plan. README.md describes the format. The lines may come in any order.
 import unicode
-import ./frequency { Khz, MicKhz, max_mic_mhz, min_mic_mhz }
-import ./plan { Clearances, Mic, Plan, Rules }
+import ./frequency { Khz, MicKhz, Range, max_mic_mhz, min_mic_mhz }
+import ./plan { Band, Clearances, Mic, Plan, Rules }
 import ./plan_format {
   gives_clearance, gives_mic, is_understood, keeps_apart, puts_mic_outside_limit,
 }
@@ -13,11 +13,15 @@ pub type Problem =
   | bad_clearance_line
   | bad_mic_line
   | bad_never_together_line
+  | bad_blocked_line
   | bad_amount(Text)
   | mic_out_of_range(name: Text, amount: Text)
+  | end_out_of_range(Text)
+  | low_above_high(low: Text, high: Text)
   | repeated_clearance(Text)
   | missing_clearance(Text)
   | repeated_name(Text)
+  | repeated_label(Text)
   | look_alike(name: Text, other_line: Int)
   | group_named_as_mic(Text)
   | unknown_name(Text)
@@ -25,18 +29,23 @@ pub type Problem =
 
 pub fn Problem.message(self) -> Text {
   match self {
-    :unknown_line => "a line has to begin with clearance, mic or never-together"
+    :unknown_line => "a line has to begin with clearance, mic, never-together or blocked"
     :unprintable => "the line has a control character in it"
     :unusual_space => "the line has an unusual space in it, such as a no-break space"
     :bad_clearance_line => "expected: clearance spacing|pair|triple NUMBER kHz|MHz"
     :bad_mic_line => "expected: mic NAME NUMBER kHz|MHz [GROUP]"
     :bad_never_together_line => "expected: never-together NAME NAME..."
+    :bad_blocked_line => "expected: blocked LABEL NUMBER kHz|MHz to NUMBER kHz|MHz"
     :bad_amount(amount) => "{amount} isn't a whole number of kHz from 1 kHz to 3000000 MHz"
     :mic_out_of_range(name, amount) =>
       "{name} is at {amount}, but a microphone has to be from {min_mic_mhz} to {max_mic_mhz} MHz"
+    :end_out_of_range(amount) =>
+      "an end is at {amount}, but it has to be from {min_mic_mhz} to {max_mic_mhz} MHz"
+    :low_above_high(low, high) => "the low end, {low}, is above the high end, {high}"
     :repeated_clearance(kind) => "the {kind} clearance is given twice"
     :missing_clearance(kind) => "there's no line like: clearance {kind} 100 kHz"
     :repeated_name(name) => "{name} is listed twice"
+    :repeated_label(label) => "the label {label} is used twice"
     :look_alike(name, other_line) =>
       "{name} differs from a name on line {other_line} only in characters that can't be seen"
     :group_named_as_mic(name) => "{name} is the name of both a group and a microphone"
@@ -55,6 +64,7 @@ type Draft {
   clearances: Map<Text, Khz> = Map(),
   mics: Map<Text, MicLine> = Map(),
   never_together: List<NeverTogetherLine> = [],
+  blocked: Set<Band> = Set(),
 }
   claim every name, line in @mics { line.mic.name == name }
   claim every line in @never_together { line.names.all_distinct(name => name) }
@@ -142,7 +152,8 @@ pub fn from_words(lines: [List<Str>]) -> Plan {
     triple: draft.clearance("triple"),
   }
 
-  Plan(draft.mics.map((_, line) => line.mic), Rules { clearances, never_with: draft.never_with() })
+  rules = Rules { clearances, never_with: draft.never_with(), blocked: draft.blocked }
+  Plan(draft.mics.map((_, line) => line.mic), rules)
 }
 
 // Editors show a lone CR as a line break, so a comment mustn't run past one and hide a microphone.
@@ -196,6 +207,7 @@ fn Draft.add_line(edit self, line_number: Int, words: [Str]) {
     ["clearance", ..] => @add_clearance(words[1..])
     ["mic", ..] => @add_mic(line_number, words[1..])
     ["never-together", ..] => @add_never_together(line_number, words[1..])
+    ["blocked", ..] => @add_band(words[1..])
     else => fail Problem.unknown_line
   }
 }
@@ -206,6 +218,19 @@ fn read_amount(number: Str, unit: Str) -> Khz {
 
 fn read_mic_khz(name: Str, number: Str, unit: Str) -> MicKhz {
   MicKhz.of(read_amount(number, unit)) else fail Problem.mic_out_of_range(name, "{number} {unit}")
+}
+
+fn read_end(number: Str, unit: Str) -> MicKhz {
+  MicKhz.of(read_amount(number, unit)) else fail Problem.end_out_of_range("{number} {unit}")
+}
+
+fn read_range(low_number: Str, low_unit: Str, high_number: Str, high_unit: Str) -> Range {
+  (low, high) = (read_end(low_number, low_unit), read_end(high_number, high_unit))
+  if low > high {
+    fail Problem.low_above_high("{low_number} {low_unit}", "{high_number} {high_unit}")
+  }
+
+  Range { low, high }
 }
 
 fn Draft.add_clearance(edit self, words: [Str]) {
@@ -243,6 +268,12 @@ fn Draft.add_never_together(edit self, line_number: Int, words: [Str]) {
   }
 
   @never_together.push(NeverTogetherLine { line_number, names })
+}
+
+fn Draft.add_band(edit self, words: [Str]) {
+  [label, low, low_unit, "to", high, high_unit] = words else fail Problem.bad_blocked_line
+  if @blocked.any(band => band.label == label) { fail Problem.repeated_label(label) }
+  @blocked.add(Band { label, range: read_range(low, low_unit, high, high_unit) })
 }
 
 fn Draft.clearance(self, kind: Str) -> Khz {

@@ -142,6 +142,27 @@ test "nothing can be given twice, so no line overrides another" {
   expect refusal("mic a 600 MHz\nnever-together a a") == (2, :repeated_name("a"))
 }
 
+test "a band is read in either unit, and may be one frequency or have a microphone's name" {
+  lines = "mic tv 600 MHz\nblocked tv 25000 kHz to 7000 MHz\nblocked one 615500 kHz to 615.5 MHz"
+  expect parse("{lines}\n{clearances}").rules.blocked == Set.of([
+    Band { label: "tv", range: Range { low: 25_000, high: 7_000_000 } },
+    Band { label: "one", range: Range { low: 615_500, high: 615_500 } },
+  ])
+}
+
+test "a band needs its own label, and two ends in order and within the limit" {
+  band = "blocked tv 614 MHz to 622 MHz"
+  expect refusal(each("blocked", "blocked 614 MHz to 622 MHz", "{band} x", band.replace("to", "-")))
+    == (1, :bad_blocked_line)
+  expect refusal("{band}\n{each(band, "blocked tv 30 MHz to 31 MHz")}")
+    == (2, :repeated_label("tv"))
+  expect refusal("blocked tv 614001 kHz to 614 MHz")
+    == (1, :low_above_high("614001 kHz", "614 MHz"))
+  expect refusal("blocked tv 24.999 MHz to 622 MHz") == (1, :end_out_of_range("24.999 MHz"))
+  expect refusal("blocked tv 614 MHz to 7000001 kHz") == (1, :end_out_of_range("7000001 kHz"))
+  expect refusal("blocked tv 614 MHz to 622.0001 MHz") == (1, :bad_amount("622.0001 MHz"))
+}
+
 test "each name has to mean one thing" {
   expect refusal("mic a 600 MHz b\nmic b 601 MHz") == (1, :group_named_as_mic("b"))
   expect refusal("mic a 600 MHz\nnever-together a b") == (2, :unknown_name("b"))

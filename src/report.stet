@@ -14,6 +14,9 @@ fn term_text(term: Term) -> Text {
 
 fn signal_text(signal: Signal) -> Text {
   if signal is :carrier(mic) { return mic_text(mic) }
+  if signal is :blocked(band, _) {
+    return "{band.label} at {as_mhz(band.range.low)} to {as_mhz(band.range.high)} MHz"
+  }
 
   terms = signal.terms()
   var sum = terms.filter(term => term.factor > 0).map(term => term_text(term)).join(" + ")
@@ -62,6 +65,7 @@ table headline(outcome: Outcome) -> Str {
 table why_missed(kind: Kind) -> Str {
   :spacing or :pair => "Hidden by its rounding"
   :triple           => "It never looks at triples"
+  :blocked          => "It never looks at blocked bands"
 }
 
 pub fn comparison_lines(name: Str, plan: Plan, comparison: Comparison) -> List<Text> {

@@ -6,7 +6,7 @@ pub spec fn lands_on(plan: Plan, victim: Mic, clash: Clash) -> Bool {
   clash.victim == victim and clash.signal.comes_from(plan.mics) and clash.breaks(plan.rules)
 }
 
-// Returns each clash that lands on the victim, once.
+// Returns each clash that lands on the victim, once. Those of bands come last, in order of label.
 pub fn clashes_on(plan: Plan, victim: Mic) -> List<Clash> {
   // Nothing is missed, and nothing is made up.
   claim every clash: Clash { result.has(clash) == lands_on(plan, victim, clash) }
@@ -18,7 +18,7 @@ pub fn clashes_on(plan: Plan, victim: Mic) -> List<Clash> {
   for i, a in plan.mics {
     invariant every clash: Clash {
       found.count_of(clash)
-        == Int(lands_on(plan, victim, clash) and plan.mics[..i].has(first_of(clash)))
+        == Int(lands_on(plan, victim, clash) and begins_with_one_of(clash, plan.mics[..i]))
     }
 
     if not plan.rules.can_meet(a, victim) { continue }
@@ -26,18 +26,20 @@ pub fn clashes_on(plan: Plan, victim: Mic) -> List<Clash> {
     add_mixes(edit found, plan, a, victim)
   }
 
+  add_bands(edit found, plan, victim)
   found
 }
 
-spec fn first_of(clash: Clash) -> Mic {
+spec fn begins_with_one_of(clash: Clash, mics: [Mic]) -> Bool {
   match clash.signal {
-    :carrier(a) | :pair(_, a, _) | :triple(_, a, _, _) => a
+    :carrier(a) | :pair(_, a, _) | :triple(_, a, _, _) => mics.has(a)
+    :blocked(_, _) => false
   }
 }
 
 spec fn is_mix_of(clash: Clash, first: Mic, seconds: [Mic]) -> Bool {
   match clash.signal {
-    :carrier(_) => false
+    :carrier(_) | :blocked(_, _) => false
     :pair(_, a, b) | :triple(_, a, b, _) => a == first and seconds.has(b)
   }
 }
@@ -119,6 +121,13 @@ fn add_triples(edit found: List<Clash>, plan: Plan, mix: TripleMix, a: Mic, b: M
     prove not near[..i].has(c)
 
     keep_if_clash(edit found, plan, Clash { signal: :triple(mix, a, b, c), victim })
+  }
+}
+
+fn add_bands(edit found: List<Clash>, plan: Plan, victim: Mic) {
+  for band in plan.rules.blocked.keys().sorted_by(band => band.label[..]) {
+    signal = Signal.blocked(band, band.range.nearest_to(victim.khz))
+    keep_if_clash(edit found, plan, Clash { signal, victim })
   }
 }
 
