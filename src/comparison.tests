@@ -15,7 +15,7 @@ test "a plan is wrongly clean when the old check passes it and the model doesn't
 
 // This is what lets a report blame rounding for any pair or spacing clash that the old check
 // missed.
-test "with no rounding or groups, the C code misses triples and nothing else" (show: Show) {
+test "with no rounding or groups, the C code misses triples, bands and nothing else" (show: Show) {
   packs = show.packs.map(pack => Pack { ..pack, act: :everyone })
   text = Show { ..show, packs, apart: [], step: show.step - show.step % 100 }.text()
   comparison = Comparison.of(plan_file.parse(text))

@@ -86,6 +86,11 @@ test "check prints the model's report, with any microphones left out" (
     by_frequency = hits.sorted_by(hit => (show.khz(hit.victim), hit.victim))
     expect lines[..hits.size].map(line => victim_of(line))
       == by_frequency.map(hit => "m{hit.victim}")
+
+    // A microphone's clashes with bands follow its others, in order of label.
+    for index, hit in hits.sorted_by(hit => (show.khz(hit.victim), hit.victim, hit.block)) {
+      if hit.kind() == "blocked" { expect lines[index] == show.hit_line(hit) }
+    }
   })
 }
 

@@ -21,6 +21,10 @@ pub type Name = pack(PackNumber) | act(Act)
 pub type PackNumber = Int where 0 <= it < 7
 pub type Apart = List<List<Name>> where it.size <= 4
 
+// The channels between two ends, which may be in either order.
+pub data Block { one_end: Channel, other_end: Channel }
+pub type Blocks = List<Block> where it.size <= 3
+
 // `apart` may hold any names. The show's plan has just those that a plan may have.
 pub data Show {
   packs: Packs,
@@ -30,9 +34,21 @@ pub data Show {
   triple: Width,
   step: Step,
   fit: Fit,
+  blocks: Blocks = [],
 }
 
 pub fn Show.khz(self, pack: Int) -> Int { @packs[pack].channel * @step }
+
+// The ends of a blocked band, in kHz.
+fn Show.ends(self, block: Int) -> (Int, Int) {
+  (one, other) = (@blocks[block].one_end * @step, @blocks[block].other_end * @step)
+  (min(one, other), max(one, other))
+}
+
+fn Show.gap_to_block(self, pack: Int, block: Int) -> Int {
+  (low, high) = @ends(block)
+  max(0, max(low - @khz(pack), @khz(pack) - high))
+}
 
 // The clearance in kHz, for a signal with this many sources.
 fn Show.clearance(self, sources: Int) -> Int {
@@ -53,7 +69,12 @@ pub fn full_show(seed: u32) -> Show {
 
   widths = List.filled_by(3, _ => 1 + rng.below(4))
   (step, fit) = (25_000 + rng.below(90_000), Fit.all[rng.below(2)])
-  Show { packs, apart, spacing: widths[0], pair: widths[1], triple: widths[2], step, fit }
+  blocks = List.filled_by(rng.below(4), _ => {
+    one_end = 1 + rng.below(50)
+    Block { one_end, other_end: one_end + rng.below(11) }
+  })
+
+  Show { packs, apart, spacing: widths[0], pair: widths[1], triple: widths[2], step, fit, blocks }
 }
 
 // The first 300 full shows, each with both fits.
@@ -100,7 +121,7 @@ fn Show.never_together(self) -> List<List<Name>> {
   lines
 }
 
-// Returns the show as the lines of a plan, in which pack N is named mN.
+// Returns the show as the lines of a plan, in which pack N is named mN and block N is labeled tvN.
 pub fn Show.lines(self) -> List<Text> {
   var lines: List<Text> = [
     "clearance spacing {@clearance(1)} kHz",
@@ -111,6 +132,11 @@ pub fn Show.lines(self) -> List<Text> {
   for index, pack in @packs {
     group = if pack.act == :everyone { "" } else { pack.act.name }
     lines.push("mic m{index} {@khz(index)} kHz {group}")
+  }
+
+  for block in reverse 0..@blocks.size {
+    (low, high) = @ends(block)
+    lines.push("blocked tv{block} {low} kHz to {mhz(high)} MHz")
   }
 
   lines + @never_together().map(names => never_together_line(names))
@@ -125,8 +151,11 @@ pub fn Show.are_on_together(self, packs: [Int]) -> Bool {
   })
 }
 
-// A clash, with a factor for each pack in the show. Those that take no part have 0.
-pub data Hit { factors: List<Int>, victim: Int }
+// A clash, with a factor for each pack in the show. Those that take no part have 0, as all do
+// in a clash with a block.
+pub data Hit { factors: List<Int>, victim: Int, block: Int = no_block }
+
+const no_block = -1
 
 Hit is Ordered
 
@@ -164,19 +193,38 @@ pub fn Show.hits(self) -> List<Hit> {
     }
   }
 
+  for victim in 0..@packs.size {
+    for block in 0..@blocks.size {
+      if @gap_to_block(victim, block) < @clearance(1) {
+        hits.push(Hit { factors: List.filled(@packs.size, 0), victim, block })
+      }
+    }
+  }
+
   hits.sorted()
 }
 
 pub fn Hit.blames(self, pack: Int) -> Bool { @victim == pack or @factors[pack] != 0 }
 
-fn Hit.kind(self) -> Text { kinds[@factors.count(factor => factor != 0) - 1] }
+pub fn Hit.kind(self) -> Text {
+  if @block != no_block { "blocked" } else { kinds[@factors.count(factor => factor != 0) - 1] }
+}
 
-const kinds: List<Text> = ["spacing", "pair", "triple"]
+const kinds: List<Text> = ["spacing", "pair", "triple", "blocked"]
 
 fn mhz(khz: Int) -> Text { "{khz / 1000}.{(khz % 1000).zero_pad(3)}" }
 
 // The line that a report should have for this hit.
 pub fn Show.hit_line(self, hit: Hit) -> Text {
+  victim_khz = @khz(hit.victim)
+  victim = "m{hit.victim} at {mhz(victim_khz)} MHz"
+  if hit.block != no_block {
+    (low, high) = @ends(hit.block)
+    band = "tv{hit.block} at {mhz(low)} to {mhz(high)} MHz"
+    gap = @gap_to_block(hit.victim, hit.block)
+    return "blocked: {band}, {gap} kHz from {victim} (needs {@clearance(1)} kHz)"
+  }
+
   sources = List
     .filled_by(@packs.size, pack => pack)
     .filter(pack => hit.factors[pack] != 0)
@@ -189,8 +237,7 @@ pub fn Show.hit_line(self, hit: Hit) -> Text {
   })
 
   signal = if sources is [only] { "m{only} at" } else { "{terms.join(" ").trim_prefix("+ ")} =" }
-  victim_khz = @khz(hit.victim)
-  landing = "{(stray - victim_khz).abs()} kHz from m{hit.victim} at {mhz(victim_khz)} MHz"
+  landing = "{(stray - victim_khz).abs()} kHz from {victim}"
   clearance = @clearance(sources.size)
   "{hit.kind()}: {signal} {mhz(stray)} MHz, {landing} (needs {clearance} kHz)"
 }

@@ -31,7 +31,7 @@ fn work_out(sum: Str, show: Show) -> Int {
 test "the printed arithmetic gives the printed stray and gap" (show: Show) {
   plan = plan_file.parse(show.text())
   for clash in plan.mics.flat_map(victim => search.clashes_on(plan, victim)) {
-    if clash.signal is :carrier(_) { continue }
+    if clash.signal is :carrier(_) | :blocked(_, _) { continue }
     line = clash_line(clash, plan.rules.clearances)
     (sum, some(rest)) = line[line.find_or_end(' ')..].cut('=') else panic("no sum in {line}")
     [stray, "MHz,", gap, "kHz", "from", _, "at", victim, ..] =

@@ -9,7 +9,12 @@ fn found_hits(show: Show) -> List<Hit> {
   for clash in plan.mics.flat_map(victim => clashes_on(plan, victim)) {
     var factors = List.filled(show.packs.size, 0)
     for term in clash.signal.terms() { factors[number_of(term.mic)] = term.factor }
-    hits.push(Hit { factors, victim: number_of(clash.victim) })
+    var hit = Hit { factors, victim: number_of(clash.victim) }
+    if clash.signal is :blocked(band, _) {
+      hit.block = band.label[2..].to_int() else panic("blocks are labeled tvN")
+    }
+
+    hits.push(hit)
   }
 
   hits.sorted()

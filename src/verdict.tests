@@ -9,8 +9,8 @@ test "the counts are the model's" (drawn: Show, seed: u32) {
   verdict = verdict_of(show.lines())
   hits = show.hits()
   expect verdict.clash_count == hits.size and verdict.is_clean() == hits.is_empty()
-  for index, kind in Kind.all {
-    expected = hits.count(hit => hit.factors.count(factor => factor != 0) == index + 1)
+  for kind in Kind.all {
+    expected = hits.count(hit => hit.kind() == kind.name)
     expect (verdict.findings.get(kind)?.count else 0) == expected
   }
 }
