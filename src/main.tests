@@ -224,6 +224,29 @@ test "a microphone has one clash with each band that it's in or too near" with s
   })
 }
 
+test "every command refuses a microphone that's off its tuning" with scenarios {
+  with_tool(() => {
+    mics = "mic lead 606 MHz band\nmic guitar 607 MHz band\nmic bass 608.010 MHz band\n"
+    write_file("show.plan", "{usual_clearances}{mics}tuning band 606 MHz to 614 MHz step 25 kHz\n")
+    refusal = refused("show.plan:6: bass can't tune to 608.010 MHz")
+    expect run_command("check show.plan") == refusal
+    expect run_command("check show.plan --without bass") == refusal
+    expect run_command("compare show.plan") == CommandResult {
+      ..refusal,
+      stdout: "The old check wrongly called 0 of 0 plans clean (1 more couldn't be read)\n",
+    }
+  })
+}
+
+test "the message for an unknown line names every word that may begin one" with scenarios {
+  with_tool(() => {
+    write_plan("p", ["lock a"])
+    expect run_command("check p") == refused(
+      "p:1: a line has to begin with clearance, mic, never-together, tuning, locked or blocked"
+    )
+  })
+}
+
 test "a band makes no strays, and strays may land in it" with scenarios {
   with_tool(() => {
     write_plan("p", ["mic a 600 MHz", "mic b 601 MHz", "blocked tv 602 MHz to 602 MHz"])

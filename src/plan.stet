@@ -10,11 +10,21 @@ pub data Clearances { spacing: Khz, pair: Khz, triple: Khz }
 // Frequencies that something else is using, such as a TV channel.
 pub data Band { label: Text, range: Range }
 
+// The low end of the range, and each whole number of steps above that which is still within it.
+pub data Tuning { range: Range, step: Khz }
+
+pub fn Tuning.has(self, khz: MicKhz) -> Bool {
+  @range.low <= khz <= @range.high and (khz - @range.low) % @step == 0
+}
+
 pub data Rules {
   clearances: Clearances,
   // For the name of a microphone or a group, the names that it's never on with.
   never_with: Map<Text, Set<Text>> = Map(),
   blocked: Set<Band> = Set(),
+  // These go by the name of a microphone or a group too.
+  tunings: Map<Text, Tuning> = Map(),
+  locked: Set<Text> = Set(),
 }
 
 // An entry counts both ways round, so the answer doesn't rely on how the map was filled.
@@ -40,6 +50,18 @@ pub fn Rules.can_three_meet(self, a: Mic, b: Mic, c: Mic) -> Bool {
 
 pub fn Rules.can_four_meet(self, a: Mic, b: Mic, c: Mic, d: Mic) -> Bool {
   @can_three_meet(a, b, c) and @can_meet(a, d) and @can_meet(b, d) and @can_meet(c, d)
+}
+
+// A microphone's own tuning outranks its group's.
+pub fn Rules.tuning_of(self, mic: Mic) -> Tuning? {
+  if @tunings.get(mic.name) is some(own) { return own }
+  try @tunings.get(try mic.group)
+}
+
+pub fn Rules.may_move(self, mic: Mic) -> Bool {
+  @tuning_of(mic) is not none
+    and not @locked.has(mic.name)
+    and not (mic.group is some(group) and @locked.has(group))
 }
 
 // The microphones are kept in order of frequency, for the search, and then of name, so that a

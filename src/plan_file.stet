@@ -1,7 +1,7 @@
 // Reads a saved plan. README.md describes the format. The lines may come in any order.
 import unicode
-import ./frequency { Khz, MicKhz, Range, max_mic_mhz, min_mic_mhz }
-import ./plan { Band, Clearances, Mic, Plan, Rules }
+import ./frequency { Khz, MicKhz, Range, as_mhz, max_mic_mhz, min_mic_mhz }
+import ./plan { Band, Clearances, Mic, Plan, Rules, Tuning }
 import ./plan_format {
   gives_clearance, gives_mic, is_understood, keeps_apart, puts_mic_outside_limit,
 }
@@ -13,6 +13,8 @@ pub type Problem =
   | bad_clearance_line
   | bad_mic_line
   | bad_never_together_line
+  | bad_tuning_line
+  | bad_locked_line
   | bad_blocked_line
   | bad_amount(Text)
   | mic_out_of_range(name: Text, amount: Text)
@@ -21,20 +23,25 @@ pub type Problem =
   | repeated_clearance(Text)
   | missing_clearance(Text)
   | repeated_name(Text)
+  | repeated_tuning(Text)
   | repeated_label(Text)
   | look_alike(name: Text, other_line: Int)
   | group_named_as_mic(Text)
   | unknown_name(Text)
   | apart_from_own_group(mic: Text, group: Text)
+  | off_tuning(name: Text, khz: MicKhz)
 
 pub fn Problem.message(self) -> Text {
   match self {
-    :unknown_line => "a line has to begin with clearance, mic, never-together or blocked"
+    :unknown_line =>
+      "a line has to begin with clearance, mic, never-together, tuning, locked or blocked"
     :unprintable => "the line has a control character in it"
     :unusual_space => "the line has an unusual space in it, such as a no-break space"
     :bad_clearance_line => "expected: clearance spacing|pair|triple NUMBER kHz|MHz"
     :bad_mic_line => "expected: mic NAME NUMBER kHz|MHz [GROUP]"
     :bad_never_together_line => "expected: never-together NAME NAME..."
+    :bad_tuning_line => "expected: tuning NAME NUMBER kHz|MHz to NUMBER kHz|MHz step NUMBER kHz|MHz"
+    :bad_locked_line => "expected: locked NAME..."
     :bad_blocked_line => "expected: blocked LABEL NUMBER kHz|MHz to NUMBER kHz|MHz"
     :bad_amount(amount) => "{amount} isn't a whole number of kHz from 1 kHz to 3000000 MHz"
     :mic_out_of_range(name, amount) =>
@@ -45,12 +52,14 @@ pub fn Problem.message(self) -> Text {
     :repeated_clearance(kind) => "the {kind} clearance is given twice"
     :missing_clearance(kind) => "there's no line like: clearance {kind} 100 kHz"
     :repeated_name(name) => "{name} is listed twice"
+    :repeated_tuning(name) => "{name} is given a second tuning"
     :repeated_label(label) => "the label {label} is used twice"
     :look_alike(name, other_line) =>
       "{name} differs from a name on line {other_line} only in characters that can't be seen"
     :group_named_as_mic(name) => "{name} is the name of both a group and a microphone"
     :unknown_name(name) => "there's no microphone or group named {name}"
     :apart_from_own_group(mic, group) => "{mic} is in {group}, so they can't be kept apart"
+    :off_tuning(name, khz) => "{name} can't tune to {as_mhz(khz)} MHz"
   }
 }
 
@@ -58,6 +67,7 @@ pub data InvalidPlan { line_number: Int?, problem: Problem }
 
 data MicLine { line_number: Int, mic: Mic }
 data NeverTogetherLine { line_number: Int, names: List<Text> }
+data NameUse { line_number: Int, name: Text }
 
 // The lines so far. Names can't be looked up until all of them have been read.
 type Draft {
@@ -65,6 +75,10 @@ type Draft {
   mics: Map<Text, MicLine> = Map(),
   never_together: List<NeverTogetherLine> = [],
   blocked: Set<Band> = Set(),
+  tunings: Map<Text, Tuning> = Map(),
+  locked: Set<Text> = Set(),
+  // The names on tuning and locked lines.
+  uses: List<NameUse> = [],
 }
   claim every name, line in @mics { line.mic.name == name }
   claim every line in @never_together { line.names.all_distinct(name => name) }
@@ -152,7 +166,16 @@ pub fn from_words(lines: [List<Str>]) -> Plan {
     triple: draft.clearance("triple"),
   }
 
-  rules = Rules { clearances, never_with: draft.never_with(), blocked: draft.blocked }
+  rules = Rules {
+    clearances,
+    never_with: draft.never_with(),
+    blocked: draft.blocked,
+    tunings: draft.tunings,
+    locked: draft.locked,
+  }
+
+  draft.check_uses()
+  draft.check_tunings(rules)
   Plan(draft.mics.map((_, line) => line.mic), rules)
 }
 
@@ -207,6 +230,8 @@ fn Draft.add_line(edit self, line_number: Int, words: [Str]) {
     ["clearance", ..] => @add_clearance(words[1..])
     ["mic", ..] => @add_mic(line_number, words[1..])
     ["never-together", ..] => @add_never_together(line_number, words[1..])
+    ["tuning", ..] => @add_tuning(line_number, words[1..])
+    ["locked", ..] => @add_locked(line_number, words[1..])
     ["blocked", ..] => @add_band(words[1..])
     else => fail Problem.unknown_line
   }
@@ -268,6 +293,25 @@ fn Draft.add_never_together(edit self, line_number: Int, words: [Str]) {
   }
 
   @never_together.push(NeverTogetherLine { line_number, names })
+}
+
+fn Draft.add_tuning(edit self, line_number: Int, words: [Str]) {
+  [name, low, low_unit, "to", high, high_unit, "step", step, step_unit] =
+    words else fail Problem.bad_tuning_line
+  if @tunings.has(name) { fail Problem.repeated_tuning(name) }
+
+  range = read_range(low, low_unit, high, high_unit)
+  @tunings[name] = Tuning { range, step: read_amount(step, step_unit) }
+  @uses.push(NameUse { line_number, name })
+}
+
+fn Draft.add_locked(edit self, line_number: Int, words: [Str]) {
+  if words.is_empty() { fail Problem.bad_locked_line }
+
+  for name in words {
+    @locked.add(name)
+    @uses.push(NameUse { line_number, name })
+  }
 }
 
 fn Draft.add_band(edit self, words: [Str]) {
@@ -349,5 +393,22 @@ fn Draft.check_name(self, name: Str, names: [Text], groups: Set<Text>) {
   line = @mics.get(name) else fail Problem.unknown_name(name)
   if line.mic.group is some(group) and names.has(group) {
     fail Problem.apart_from_own_group(name, group)
+  }
+}
+
+fn Draft.check_uses(self) {
+  groups = @groups()
+  for use in @uses {
+    if not @mics.has(use.name) and not groups.has(use.name) {
+      fail InvalidPlan { line_number: use.line_number, problem: :unknown_name(use.name) }
+    }
+  }
+}
+
+fn Draft.check_tunings(self, rules: Rules) {
+  for name, line in @mics {
+    if rules.tuning_of(line.mic) is some(tuning) and not tuning.has(line.mic.khz) {
+      fail InvalidPlan { line_number: line.line_number, problem: :off_tuning(name, line.mic.khz) }
+    }
   }
 }

@@ -163,6 +163,54 @@ test "a band needs its own label, and two ends in order and within the limit" {
   expect refusal("blocked tv 614 MHz to 622.0001 MHz") == (1, :bad_amount("622.0001 MHz"))
 }
 
+test "a tuning needs a known name with no other, two ends in order within the limit, and a step" {
+  tuning = "tuning a 606 MHz to 614 MHz step 25 kHz"
+  mic = "\nmic a 606 MHz"
+  expect refusal(tuning + mic) is none
+  expect refusal(tuning) == (1, :unknown_name("a"))
+  expect refusal("{tuning}\n{tuning}{mic}") == (2, :repeated_tuning("a"))
+  expect refusal(each("tuning", "{tuning} x", tuning.replace("step", "by")) + mic)
+    == (1, :bad_tuning_line)
+  expect refusal(tuning.replace("614", "605") + mic) == (1, :low_above_high("606 MHz", "605 MHz"))
+  expect refusal(tuning.replace("606 MHz", "606 kHz") + mic) == (1, :end_out_of_range("606 kHz"))
+  expect refusal(tuning.replace("614", "7000.001") + mic) == (1, :end_out_of_range("7000.001 MHz"))
+  expect refusal(tuning.replace("25", "0") + mic) == (1, :bad_amount("0 kHz"))
+}
+
+test "a microphone has to be on a step of its tuning, even if it's locked" {
+  lines =
+    "tuning {each("a", "band")} 606010 kHz to 606.100 MHz step 0.025 MHz\n{each("", "locked a")}"
+  for khz in 605_980..=606_120 {
+    found = refusal("{lines}\nmic a {khz} kHz band")
+    if khz is 606_010 | 606_035 | 606_060 | 606_085 {
+      expect found is none
+    } else {
+      expect found == (3, :off_tuning("a", khz))
+    }
+  }
+}
+
+test "a microphone's own tuning outranks its group's" {
+  lines = "tuning a 500 MHz to 500 MHz step 1 kHz\ntuning band 600 MHz to 601 MHz step 1 MHz"
+  expect refusal("{lines}\nmic a 500 MHz band\nmic b 601 MHz band") is none
+  expect refusal("{lines}\nmic a 600 MHz band") == (3, :off_tuning("a", 600_000))
+}
+
+test "a microphone may move if it has a tuning, and neither it nor its group is locked" {
+  mics = "mic a 31 MHz one\nmic b 32 MHz one\nmic c 33 MHz two\nmic d 34 MHz two\nmic e 35 MHz\n"
+  tunings = ["one", "c"].map(name => "tuning {name} 30 MHz to 40 MHz step 1 MHz\n").join("")
+  (locks, free) =
+    each(("", "abc"), ("locked a e", "bc"), ("locked two", "ab"), ("locked one a a\nlocked a", "c"))
+  plan = parse("{locks}\n{tunings}{mics}{clearances}")
+  expect plan.mics.filter(mic => plan.rules.may_move(mic)).map(mic => mic.name).join("") == free
+}
+
+test "a locked line needs known names, and a label isn't one" {
+  expect refusal("locked") == (1, :bad_locked_line)
+  expect refusal("mic a 600 MHz\nlocked a tv\nblocked tv 30 MHz to 31 MHz")
+    == (2, :unknown_name("tv"))
+}
+
 test "each name has to mean one thing" {
   expect refusal("mic a 600 MHz b\nmic b 601 MHz") == (1, :group_named_as_mic("b"))
   expect refusal("mic a 600 MHz\nnever-together a b") == (2, :unknown_name("b"))
@@ -224,6 +272,9 @@ test "no clearance has a default" {
 
 test "a damaged plan is read or refused, without a panic" (position: u16, new_byte: u8?) {
   var bytes = concat([clearances, "mic a 600.1 MHz one\nmic b 601 MHz\nnever-together one b # c\n"])
+  bytes.extend(
+    each("", "tuning one 600 MHz to 602 MHz step 25 kHz\nlocked b\nblocked tv 614 MHz to 622 MHz\n")
+  )
   index = Int(position) % bytes.size
   if new_byte is some(byte) { bytes[index] = byte } else { bytes.truncate(index) }
   _ = parse(bytes.utf8_lossy()) catch e { expect not e.problem.message().is_empty() }
