@@ -39,6 +39,12 @@ pub data Show {
 
 pub fn Show.khz(self, pack: Int) -> Int { @packs[pack].channel * @step }
 
+pub fn Show.with_pack_on(self, pack: Int, channel: Channel) -> Show {
+  var moved = self
+  moved.packs[pack].channel = channel
+  moved
+}
+
 // The ends of a blocked band, in kHz.
 fn Show.ends(self, block: Int) -> (Int, Int) {
   (one, other) = (@blocks[block].one_end * @step, @blocks[block].other_end * @step)

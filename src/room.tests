@@ -1,0 +1,46 @@
+import ./frequency { Range }
+import ./model { Channel, Show, full_show }
+import ./plan { Tuning }
+import ./plan_file
+
+// Returns true if the pack can stay on this channel, when that's the only one that it can tune to.
+fn is_free_at(show: Show, pack: Int, channel: Channel) -> Bool {
+  plan = plan_file.parse(show.text())
+  mic = plan.mics.first_where(mic => mic.name == "m{pack}") else panic("packs are named mN")
+  khz = channel * show.step
+  tuning = Tuning { range: Range { low: khz, high: khz }, step: 1 }
+  rules = Rules { ..plan.rules, tunings: Map.of_pairs([(mic.name, tuning)]) }
+  nearest_free(Plan(plan.mics, rules), mic) is not none
+}
+
+test "a frequency is free just when the model has the microphone in no clash there" (
+  drawn: Show,
+  seed: u32,
+) {
+  full = full_show(seed)
+  show = each(drawn, Show { ..full, packs: full.packs[..4] })
+  if show.packs.is_empty() { return }
+
+  for channel in 1..=60 {
+    is_clear = not show.with_pack_on(0, channel).hits().any(hit => hit.blames(0))
+    expect is_free_at(show, 0, channel) == is_clear
+  }
+}
+
+// Returns where x would go, if it can tune to any kilohertz.
+fn nearest_for_x(clearances: [Int], mics: Str) -> MicKhz? {
+  var text = "tuning x 25 MHz to 700 MHz step 1 kHz\n{mics}\n"
+  for index, kind in ["spacing", "pair", "triple"] {
+    text.add("clearance {kind} {clearances[index]} kHz\n")
+  }
+
+  plan = plan_file.parse(text)
+  nearest_free(plan, plan.mics.first_where(mic => mic.name == "x") else panic("there's no x"))
+}
+
+test "a doubled frequency clears its victim by the fewest whole kilohertz" {
+  // 2x - a is 1 kHz below b, and each kilohertz that x goes down adds two to that gap.
+  mics = "mic a 600 MHz\nmic x 601 MHz\nmic b 602.001 MHz"
+  expect nearest_for_x([1, each(100, 101), 1], mics) == 600_950
+  expect nearest_for_x([1, 99, 1], mics) == 600_951
+}
