@@ -1,5 +1,6 @@
 // micclash check PLAN [--without NAME]...
 // micclash compare PLAN...
+// micclash retune PLAN
 import cli
 import io
 import printf
@@ -8,6 +9,7 @@ import ./comparison { Comparison }
 import ./plan { Mic, Plan }
 import ./plan_file
 import ./report
+import ./retuning { Retuning }
 import ./search
 import ./verdict { Verdict }
 
@@ -15,6 +17,7 @@ import ./verdict { Verdict }
 type Command =
   | check(plan: cli.File, CheckOptions)  // list a plan's clashes, and the best removal
   | compare(plans: Plans)                // show which plans the old check wrongly called clean
+  | retune(plan: cli.File)               // move microphones out of their clashes
 
 type Plans = List<cli.File> where it.size > 0
 
@@ -74,6 +77,11 @@ fn check(file: cli.File, options: CheckOptions) -> u8 {
     plan = plan.without(name)
   }
 
+  print_report(plan)
+}
+
+// Returns the exit code.
+fn print_report(plan: Plan) -> u8 {
   for victim in plan.mics {
     for clash in search.clashes_on(plan, victim) {
       Console.print(report.clash_line(clash, plan.rules.clearances))
@@ -83,6 +91,12 @@ fn check(file: cli.File, options: CheckOptions) -> u8 {
   verdict = Verdict.of(plan)
   for line in report.summary(plan, verdict) { Console.print(line) }
   if verdict.is_clean() { exit_clean } else { exit_clashes }
+}
+
+fn retune(file: cli.File) -> u8 {
+  retuning = Retuning.of(read_plan(file))
+  for line in report.retuning_lines(retuning) { Console.print(line) }
+  print_report(retuning.plan)
 }
 
 spec fn was_wrongly_clean(name: Text) -> Bool {
@@ -148,5 +162,6 @@ fn main() -> u8 {
   match command {
     :check(file, options) => check(file, options) catch e { e.report() }
     :compare(files) => compare(files)
+    :retune(file) => retune(file) catch e { e.report() }
   }
 }

@@ -83,3 +83,7 @@ pub fn Plan.without(take self, name: Str) -> Plan {
 
   Plan { mics: @mics.filter(mic => mic.name != name), rules: take @rules }
 }
+
+pub fn Plan.with_mic_at(take self, name: Str, khz: MicKhz) -> Plan {
+  Plan(@mics.map(mic => if mic.name == name { Mic { ..mic, khz } } else { mic }), @rules)
+}

@@ -3,6 +3,7 @@ import ./clash { Clash, Kind, Signal, Term }
 import ./comparison { Comparison, Outcome }
 import ./frequency { as_mhz }
 import ./plan { Clearances, Mic, Plan }
+import ./retuning { Retuning }
 import ./verdict { Verdict }
 
 fn mic_text(mic: Mic) -> Text { "{mic.name} at {as_mhz(mic.khz)} MHz" }
@@ -53,6 +54,16 @@ pub fn summary(plan: Plan, verdict: Verdict) -> List<Text> {
   mics = plan.mics.size.with_noun("microphone")
   if verdict.is_clean() { return ["Clean: no clashes among {mics}."] }
   ["Not clean: {counts_text(verdict)} among {mics}.", removal_line(verdict)]
+}
+
+pub fn retuning_lines(retuning: Retuning) -> List<Text> {
+  var lines = retuning.moves.map(move => {
+    journey = "from {as_mhz(move.mic.khz)} to {as_mhz(move.to)} MHz"
+    "move {move.mic.name} {journey}, which clears {move.clears.with_commas()}"
+  })
+
+  if not retuning.stuck.is_empty() { lines.push("No room for {retuning.stuck.join(", ")}.") }
+  lines
 }
 
 table headline(outcome: Outcome) -> Str {
