@@ -89,7 +89,7 @@ pub fn full_shows() -> List<Show> {
   shows.flat_map(show => Fit.all.map(fit => Show { ..show, fit }))
 }
 
-fn Name.word(self) -> Text {
+pub fn Name.word(self) -> Text {
   match self {
     :pack(number) => "m{number}"
     :act(act) => act.name
@@ -100,7 +100,7 @@ pub fn never_together_line(names: [Name]) -> Text {
   "never-together {names.map(name => name.word()).join(" ")}"
 }
 
-fn Show.packs_named(self, name: Name) -> List<Int> {
+pub fn Show.packs_named(self, name: Name) -> List<Int> {
   List.filled_by(@packs.size, number => number).filter(number => match name {
     :pack(named) => number == named
     :act(act) => act != :everyone and @packs[number].act == act
@@ -218,7 +218,7 @@ pub fn Hit.kind(self) -> Text {
 
 const kinds: List<Text> = ["spacing", "pair", "triple", "blocked"]
 
-fn mhz(khz: Int) -> Text { "{khz / 1000}.{(khz % 1000).zero_pad(3)}" }
+pub fn mhz(khz: Int) -> Text { "{khz / 1000}.{(khz % 1000).zero_pad(3)}" }
 
 // The line that a report should have for this hit.
 pub fn Show.hit_line(self, hit: Hit) -> Text {

@@ -1,0 +1,55 @@
+import random
+import ./model { Show }
+import ./plan_file
+import ./report
+import ./tour_model { Tour, roomy_tour }
+
+fn plan_of(lines: [Text]) -> Plan { plan_file.parse(lines.join("\n")) }
+
+fn agrees_with_model(tour: Tour) -> Bool {
+  retuning = Retuning.of(plan_of(tour.lines()))
+  var model = tour
+  lines = model.retune()
+  report.retuning_lines(retuning) == lines and retuning.plan == plan_of(model.lines())
+}
+
+test "the moves, those left with no room and the new plan are the model's" (
+  drawn: Show,
+  seed: u32,
+) {
+  set_time_limit(120s)
+  expect agrees_with_model(each(Tour.of(drawn, seed), roomy_tour(seed)))
+}
+
+test "the same goes for 300 roomy tours, which have several moves, and some no room" {
+  set_time_limit(120s)
+  tours = List.filled_by(300, seed => roomy_tour(u32(seed)))
+  for tour in tours { expect agrees_with_model(tour) }
+
+  retunings = tours.map(tour => Retuning.of(plan_of(tour.lines())))
+  expect retunings.any(retuning => retuning.moves.size >= 3)
+  expect retunings.any(retuning => retuning.moves.size >= 1 and retuning.stuck.size >= 1)
+}
+
+test "each move clears what it says, creates nothing, and is one that the lines allow" (seed: u32) {
+  tour = roomy_tour(seed)
+  var show = tour.show
+  for move in Retuning.of(plan_of(tour.lines())).moves {
+    pack = move.mic.name[1..].to_int() else panic("packs are named mN")
+    expect move.mic.khz == show.khz(pack) and move.to % show.step == 0
+    expect tour.channels_for(pack) is some(channels) and channels.has(move.to / show.step)
+
+    before = show.hits()
+    show = show.with_pack_on(pack, move.to / show.step)
+    expect show.hits() == before.filter(hit => not hit.blames(pack))
+    expect move.clears > 0 and show.hits().size == before.size - move.clears
+  }
+}
+
+test "shuffling a plan's lines never changes the moves" (drawn: Show, seed: u32) {
+  tour = each(Tour.of(drawn, seed), roomy_tour(seed))
+  var lines = tour.lines(), rng = random.new(seed)
+  rng.shuffle(edit lines)
+  (shuffled, retuning) = (Retuning.of(plan_of(lines)), Retuning.of(plan_of(tour.lines())))
+  expect shuffled.moves == retuning.moves and shuffled.stuck == retuning.stuck
+}
