@@ -1,12 +1,13 @@
 // micclash check PLAN [--without NAME]...
 // micclash compare PLAN...
-// micclash retune PLAN
+// micclash retune PLAN [--save FILE]
 import cli
 import io
 import printf
 import system
 import ./comparison { Comparison }
 import ./plan { Mic, Plan }
+import ./plan_edit
 import ./plan_file
 import ./report
 import ./retuning { Retuning }
@@ -15,9 +16,9 @@ import ./verdict { Verdict }
 
 // Checks wireless microphone plans for interference from pairs and triples of transmitters.
 type Command =
-  | check(plan: cli.File, CheckOptions)  // list a plan's clashes, and the best removal
-  | compare(plans: Plans)                // show which plans the old check wrongly called clean
-  | retune(plan: cli.File)               // move microphones out of their clashes
+  | check(plan: cli.File, CheckOptions)    // list a plan's clashes, and the best removal
+  | compare(plans: Plans)                  // show which plans the old check wrongly called clean
+  | retune(plan: cli.File, RetuneOptions)  // move microphones out of their clashes
 
 type Plans = List<cli.File> where it.size > 0
 
@@ -25,8 +26,13 @@ data CheckOptions {
   without: List<Text>,  // check as if this microphone had been removed
 }
 
+data RetuneOptions {
+  save: cli.File?,  // write the new plan to this file, which mustn't exist yet
+}
+
 Command is cli.Cli
 CheckOptions is cli.Cli { without as "--without NAME" }
+RetuneOptions is cli.Cli { save as "--save FILE" }
 
 const exit_clean: u8 = 0
 const exit_clashes: u8 = 1
@@ -40,8 +46,13 @@ fn BadInput.report(self) -> u8 {
 
 fn name_of(file: cli.File) -> Text { printf.replace_control_chars(file.text()) }
 
-fn read_plan(file: cli.File) -> Plan {
-  text = io.read_text(file.path()) catch e { fail BadInput { message: "{e.unquoted()}" } }
+fn read_plan(file: cli.File) -> Plan { parse_plan(file, read_text(file)) }
+
+fn read_text(file: cli.File) -> Text {
+  io.read_text(file.path()) catch e { fail BadInput { message: "{e.unquoted()}" } }
+}
+
+fn parse_plan(file: cli.File, text: Str) -> Plan {
   plan_file.parse(text) catch e {
     line = if e.line_number is some(number) { ":{number}" } else { "" }
     fail BadInput { message: "{name_of(file)}{line}: {e.problem.message()}" }
@@ -93,10 +104,21 @@ fn print_report(plan: Plan) -> u8 {
   if verdict.is_clean() { exit_clean } else { exit_clashes }
 }
 
-fn retune(file: cli.File) -> u8 {
-  retuning = Retuning.of(read_plan(file))
+fn retune(file: cli.File, options: RetuneOptions) -> u8 {
+  text = read_text(file)
+  retuning = Retuning.of(parse_plan(file, text))
+  if options.save is some(new_file) {
+    save_plan(new_file, plan_edit.with_moves(text, retuning.moves), retuning.plan)
+  }
+
   for line in report.retuning_lines(retuning) { Console.print(line) }
   print_report(retuning.plan)
+}
+
+fn save_plan(file: cli.File, text: Str, plan: Plan) {
+  read_back = plan_file.parse(text) catch _ { panic("the new plan can't be read back") }
+  if read_back != plan { panic("the new plan reads back as another") }
+  io.save_new(file.path(), text) catch e { fail BadInput { message: "{e.unquoted()}" } }
 }
 
 spec fn was_wrongly_clean(name: Text) -> Bool {
@@ -162,6 +184,6 @@ fn main() -> u8 {
   match command {
     :check(file, options) => check(file, options) catch e { e.report() }
     :compare(files) => compare(files)
-    :retune(file) => retune(file) catch e { e.report() }
+    :retune(file, options) => retune(file, options) catch e { e.report() }
   }
 }

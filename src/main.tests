@@ -1,6 +1,10 @@
 // These tests run the real main on a simulated machine.
-import server/scenarios { CommandResult, run_command, write_file }
+import server/scenarios {
+  CommandResult, check_all_or_nothing, check_concurrent, main_host, read_file, run_command,
+  write_file,
+}
 import ./model { PackNumber, Show, full_show, summary_lines }
+import ./tour_model { Tour, roomy_tour }
 
 fn with_tool(scene: fn()) { scenarios.run(main, autostart: false, scene) }
 
@@ -421,6 +425,67 @@ test "retune comes back to a microphone once another has made room" with scenari
   with_tool(() => {
     write_plan("show.plan", [crowded])
     expect run_command("retune show.plan") == printed(1, crowded_moves + crowded_report)
+  })
+}
+
+test "--save writes a plan that isn't clean yet, and never replaces a file" with scenarios {
+  with_tool(() => {
+    text = "{usual_clearances}{crowded}\n"
+    write_file("show.plan", text)
+    expect run_command("retune show.plan --save new.plan")
+      == printed(1, crowded_moves + crowded_report)
+    for name in ["show.plan", "new.plan"] {
+      expect run_command("retune show.plan --save {name}") == refused("{name}: it already exists")
+    }
+
+    expect run_command("check new.plan") == printed(1, crowded_report)
+    expect read_file("show.plan") == text
+    expect read_file("new.plan")
+      == text.replace("606100 kHz", "606.300 MHz").replace("606.500 MHz", "606.950 MHz")
+  })
+}
+
+test "retune prints nothing if it can't save, and saves nothing if it can't read" with scenarios {
+  with_tool(() => {
+    write_plan("p", [three_in_a_row])
+    expect run_command("retune p --save no/new") == refused("no/new: no such file or folder")
+    expect run_command("retune missing --save new") == refused("missing: no such file or folder")
+    main_host().edit_disk((edit disk) => disk.free_bytes = 0)
+    expect run_command("retune p --save new") == refused("new: the disk is full")
+    expect read_file("new") is none
+  })
+}
+
+test "a save that's interrupted leaves the whole plan or none" with scenarios {
+  with_tool(() => {
+    write_plan("p", [three_in_a_row])
+    check_all_or_nothing("retune p --save new")
+  })
+}
+
+test "of two saves to one name at once, only one goes through" with scenarios {
+  with_tool(() => {
+    write_plan("p", [three_in_a_row])
+    write_plan("q", [crowded])
+    check_concurrent("retune p --save new", "retune q --save new")
+  })
+}
+
+test "retune prints the model's moves, and then what check prints for the saved plan" (
+  drawn: Show,
+  seed: u32,
+) with scenarios {
+  var tour = each(Tour.of(drawn, seed), roomy_tour(seed))
+  before = tour.lines().join("\n")
+  moves = tour.retune().map(line => "{line}\n").join("")
+  with_tool(() => {
+    write_file("before", before)
+    write_file("modeled", tour.lines().join("\n"))
+    checked = run_command("check modeled")
+    expected = CommandResult { ..checked, stdout: moves + checked.stdout }
+    expect run_command("retune before") == expected
+    expect run_command("retune before --save after") == expected
+    expect run_command("check after") == checked
   })
 }
 

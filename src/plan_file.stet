@@ -99,7 +99,7 @@ spec fn has_pair(never_with: Map<Text, Set<Text>>, one: Text, other: Text) -> Bo
 }
 
 pub fn parse(text: Str) -> Plan {
-  plain = with_plain_line_ends(text.trim_prefix("\u{feff}"))
+  plain = plain_text(text)
   lines = plain.lines()
   if lines.find_where(line => may_hide_a_line(line)) is some(index) {
     fail InvalidPlan { line_number: index + 1, problem: :unprintable }
@@ -180,7 +180,9 @@ pub fn from_words(lines: [List<Str>]) -> Plan {
 }
 
 // Editors show a lone CR as a line break, so a comment mustn't run past one and hide a microphone.
-fn with_plain_line_ends(text: Str) -> Text { text.replace("\r\n", "\n").replace("\r", "\n") }
+pub fn plain_text(text: Str) -> Text {
+  text.trim_prefix("\u{feff}").replace("\r\n", "\n").replace("\r", "\n")
+}
 
 // Only some editors show these as line breaks, so it's unclear where a comment that has one ends.
 fn may_hide_a_line(line: Str) -> Bool {
@@ -189,7 +191,7 @@ fn may_hide_a_line(line: Str) -> Bool {
 }
 
 // Only a # that begins a word begins a comment, so Vox#1 is a name.
-fn words_before_comment(line: Str) -> List<Str> {
+pub fn words_before_comment(line: Str) -> List<Str> {
   var words = line.words().list()
   if words.find_where(word => word.starts_with("#")) is some(comment) { words.truncate(comment) }
   words
