@@ -118,7 +118,21 @@ fn retune(file: cli.File, options: RetuneOptions) -> u8 {
 fn save_plan(file: cli.File, text: Str, plan: Plan) {
   read_back = plan_file.parse(text) catch _ { panic("the new plan can't be read back") }
   if read_back != plan { panic("the new plan reads back as another") }
-  io.save_new(file.path(), text) catch e { fail BadInput { message: "{e.unquoted()}" } }
+  save_or_leave_nothing(file.path(), text) catch e { fail BadInput { message: "{e.unquoted()}" } }
+}
+
+fn save_or_leave_nothing(path: Path, text: Str) {
+  was_free = not io.exists(path)
+  io.save_new(path, text) catch e {
+    // Its last sync can fail after the file has been made. The first failure is the one to report.
+    if was_free and e.reason != :exists {
+      {
+        if io.read_text(path) == text { io.remove(path) }
+      } catch _ {}
+    }
+
+    fail e
+  }
 }
 
 spec fn was_wrongly_clean(name: Text) -> Bool {

@@ -456,6 +456,20 @@ test "retune prints nothing if it can't save, and saves nothing if it can't read
   })
 }
 
+test "a save whose sync fails leaves no new file, and keeps an old one" with scenarios {
+  (good_syncs, was_saved) = (each(0, 1), each(false, true))
+  with_tool(() => {
+    write_plan("p", [three_in_a_row])
+    if was_saved { expect run_command("retune p --save new").exit_code == 0 }
+    before = read_file("new")
+
+    main_host().edit_disk((edit disk) => disk.syncs_before_failure = good_syncs)
+    reason = if was_saved { "it already exists" } else { "the system reported an error" }
+    expect run_command("retune p --save new") == refused("new: {reason}")
+    expect read_file("new") == before
+  })
+}
+
 test "a save that's interrupted leaves the whole plan or none" with scenarios {
   with_tool(() => {
     write_plan("p", [three_in_a_row])
