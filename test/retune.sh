@@ -1,0 +1,63 @@
+#!/bin/sh
+# Retunes forty scattered microphones with 5,000 frequencies each, in the built program.
+set -eu
+
+# Each run has to take under ten seconds.
+ulimit -t 10
+
+# Prints a plan whose pair and triple clearances are $1 kHz. The first $2 microphones are under so
+# many bands that they always have the most clashes and no room, so every move tries them first.
+# The rest then start under one band, so each of them has to move.
+scattered() {
+  awk -v clearance="$1" -v stuck="$2" 'BEGIN {
+    print "clearance spacing 300 kHz"
+    print "clearance pair", clearance, "kHz\nclearance triple", clearance, "kHz"
+    print "never-together m38 m39\nnever-together m37 act0"
+    for (i = 0; i < stuck * 5; i++) print "blocked tv" i, "470 MHz to 595 MHz"
+    if (stuck > 0) print "blocked house 596 MHz to 659 MHz"
+    seed = 1
+    for (i = 0; i < 40; i++) {
+      seed = (seed * 75 + 74) % 65537
+      is_mover = stuck > 0 && i >= stuck
+      low = is_mover ? 596000 : 470000
+      print "mic m" i, low + 25 * (seed % (is_mover ? 2500 : 5000)), "kHz", "act" i % 5
+      print "tuning m" i, low, "kHz to", low + 25 * 4999, "kHz step 25 kHz"
+    }
+  }'
+}
+
+count_clashes() { grep -c needs "$1" || true; }
+
+# Retunes a plan, which has to take at least $1 moves, and checks the moves and the saved plan.
+retune() {
+  rm -f new.plan
+  "$PROGRAM" check old.plan > before || [ $? = 1 ]
+  code=0
+  "$PROGRAM" retune old.plan --save new.plan > retuned || code=$?
+  moves=$(grep -c '^move ' retuned || true)
+  echo "$moves moves, from $(count_clashes before) clashes to $(count_clashes retuned)"
+  [ "$moves" -ge "$1" ]
+
+  checked_code=0
+  "$PROGRAM" check new.plan > checked || checked_code=$?
+  [ "$code" = "$checked_code" ]
+  grep -vE '^(move|No room for) ' retuned | cmp - checked
+
+  # The moves clear as many as they say, create none, and change one line each.
+  cleared=$(tr -d , < retuned | awk '/^move / { sum += $NF } END { print sum + 0 }')
+  [ "$(count_clashes checked)" = $(($(count_clashes before) - cleared)) ]
+  [ "$(grep needs checked | grep -cvxFf before)" = 0 ]
+  [ "$(diff old.plan new.plan | grep -c '^>')" = "$moves" ]
+
+  sort -r old.plan > reordered.plan
+  { "$PROGRAM" retune reordered.plan || true; } | cmp - retuned
+}
+
+scattered 25 0 > old.plan
+retune 10
+
+scattered 100 0 > old.plan
+retune 0
+
+scattered 25 20 > old.plan
+retune 20
