@@ -23,16 +23,20 @@ fn avoid_bands(edit dial: Dial, rules: Rules) {
   }
 }
 
-// Rules out the clashes with `a`, alone or with one or two of the others.
+// Rules out the clashes with `a`, alone or with one or two of the others that are no lower. Looking
+// up groups is slower than the arithmetic, so it isn't done for each order of the same three.
 fn avoid_mixes(edit dial: Dial, rules: Rules, a: Mic, others: [Mic]) {
   avoid_being_hit(edit dial, a.khz, rules.clearances.spacing)
 
-  with_a = others.filter(other => rules.can_meet(a, other))
-  for b in with_a {
+  above = others.filter(other => a.khz <= other.khz and rules.can_meet(a, other))
+  for b in above {
     avoid_pairs(edit dial, a.khz, b.khz, rules.clearances.pair)
-    for c in with_a {
-      if rules.can_meet(b, c) {
+    avoid_pairs(edit dial, b.khz, a.khz, rules.clearances.pair)
+    for c in above {
+      if b.khz <= c.khz and rules.can_meet(b, c) {
         avoid_triples(edit dial, a.khz, b.khz, c.khz, rules.clearances.triple)
+        avoid_triples(edit dial, a.khz, c.khz, b.khz, rules.clearances.triple)
+        avoid_triples(edit dial, b.khz, c.khz, a.khz, rules.clearances.triple)
       }
     }
   }
@@ -47,11 +51,12 @@ fn avoid_pairs(edit dial: Dial, a: MicKhz, b: MicKhz, clearance: Khz) {
   }
 }
 
-// A and B have the same sign, so there's no need to try the microphone as both.
+// The microphone that moves could take the victim's place, or that of any of the sources.
 fn avoid_triples(edit dial: Dial, a: MicKhz, b: MicKhz, c: MicKhz, clearance: Khz) {
   for mix in TripleMix.all {
     avoid_being_hit(edit dial, mix.a_and_b * (a + b) + mix.c * c, clearance)
-    avoid_hitting(edit dial, mix.a_and_b, mix.a_and_b * a + mix.c * b, c, clearance)
+    avoid_hitting(edit dial, mix.a_and_b, mix.a_and_b * b + mix.c * c, a, clearance)
+    avoid_hitting(edit dial, mix.a_and_b, mix.a_and_b * a + mix.c * c, b, clearance)
     avoid_hitting(edit dial, mix.c, mix.a_and_b * (a + b), c, clearance)
   }
 }
