@@ -1,7 +1,7 @@
 // The rules in NOTES.md, as claims about the functions that the commands call.
 import ./clash { Clash, Kind, Signal, Term }
 import ./frequency
-import ./plan { Mic, Plan, Rules }
+import ./plan { Band, Mic, Plan, Rules }
 import ./plan_file { from_words }
 import ./plan_format
 import ./search { clashes_on }
@@ -100,6 +100,7 @@ pub proof fn the_best_removal_clears_the_most(plan: Plan, name: Text) {
 // The plans differ only in how they were written down.
 spec fn are_alike(one: Plan, other: Plan) -> Bool {
   one.rules.clearances == other.rules.clearances
+    and (every band: Band { one.rules.blocked.has(band) == other.rules.blocked.has(band) })
     and (every mic: Mic { one.mics.has(mic) == other.mics.has(mic) })
     and every a: Mic, b: Mic { one.rules.can_meet(a, b) == other.rules.can_meet(a, b) }
 }
@@ -196,7 +197,7 @@ spec fn is_signal(terms: [Term]) -> Bool {
 }
 
 pub proof fn a_reported_clash_is_nearer_than_its_clearance(plan: Plan, victim: Mic, clash: Clash) {
-  require clashes_on(plan, victim).has(clash)
+  require clashes_on(plan, victim).has(clash), clash.signal is not :blocked(_, _)
 
   spec terms = clash.signal.terms()
   spec stray = terms.sum(term => term.factor * term.mic.khz)
@@ -207,6 +208,32 @@ pub proof fn a_reported_clash_is_nearer_than_its_clearance(plan: Plan, victim: M
   claim if terms.size == 1 { kind == :spacing and gap < clearances.spacing }
   claim if terms.size == 2 { kind == :pair and gap < clearances.pair }
   claim if terms.size == 3 { kind == :triple and gap < clearances.triple }
+}
+
+// How far a frequency is from the band, which is 0 inside it.
+spec fn gap_to(band: Band, khz: Int) -> Int {
+  max(0, max(band.range.low - khz, khz - band.range.high))
+}
+
+pub proof fn a_reported_band_is_nearer_than_the_spacing(plan: Plan, victim: Mic, clash: Clash) {
+  require clashes_on(plan, victim).has(clash)
+  claim if clash.signal is :blocked(band, _) {
+    plan.rules.blocked.has(band)
+      and clash.signal.kind() == :blocked
+      and clash.mics() == [victim]
+      and clash.gap() == gap_to(band, victim.khz)
+      and clash.gap() < plan.rules.clearances.spacing
+  }
+}
+
+pub proof fn a_band_that_is_too_near_is_one_clash(plan: Plan, victim: Mic, band: Band) {
+  require plan.rules.blocked.has(band), gap_to(band, victim.khz) < plan.rules.clearances.spacing
+
+  spec clash = Clash { signal: :blocked(band, band.range.nearest_to(victim.khz)), victim }
+  claim clashes_on(plan, victim).count_of(clash) == 1
+  claim every other in clashes_on(plan, victim) {
+    if other.signal is :blocked(its_band, _) and its_band == band { other == clash }
+  }
 }
 
 pub proof fn a_reported_clash_blames_its_sources_and_victim(plan: Plan, victim: Mic, clash: Clash) {
@@ -221,6 +248,7 @@ pub proof fn a_reported_clash_blames_its_sources_and_victim(plan: Plan, victim: 
 // Two clashes with the same terms, such as A + B and B + A, would count one stray twice.
 pub proof fn a_stray_has_only_one_spelling(plan: Plan, victim: Mic, one: Clash, other: Clash) {
   require clashes_on(plan, victim).has(one), clashes_on(plan, victim).has(other)
+  require one.signal is not :blocked(_, _)
   require is_permutation(one.signal.terms(), other.signal.terms())
   claim one == other
 }
@@ -247,6 +275,14 @@ pub proof fn clean_carriers_are_spaced(plan: Plan, a: Mic, b: Mic) {
 
   prove not is_clash_of(plan, Clash { signal: :carrier(a), victim: b })
   prove not is_clash_of(plan, Clash { signal: :carrier(b), victim: a })
+}
+
+pub proof fn clean_microphones_keep_out_of_bands(plan: Plan, victim: Mic, band: Band) {
+  require Verdict.of(plan).is_clean(), plan.mics.has(victim), plan.rules.blocked.has(band)
+  claim gap_to(band, victim.khz) >= plan.rules.clearances.spacing
+
+  spec signal = Signal.blocked(band, band.range.nearest_to(victim.khz))
+  prove not is_clash_of(plan, Clash { signal, victim })
 }
 
 pub proof fn clean_pairs_hit_nobody(plan: Plan, a: Mic, b: Mic, victim: Mic) {

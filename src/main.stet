@@ -93,6 +93,10 @@ fn check(file: cli.File, options: CheckOptions) -> u8 {
 
 // Returns the exit code.
 fn print_report(plan: Plan) -> u8 {
+  claim any Verdict.of(checked) returned found {
+    identical(checked, plan) and result == if found.is_clean() { 0 } else { 1 }
+  }
+
   for victim in plan.mics {
     for clash in search.clashes_on(plan, victim) {
       Console.print(report.clash_line(clash, plan.rules.clearances))

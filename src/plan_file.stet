@@ -3,7 +3,8 @@ import unicode
 import ./frequency { Khz, MicKhz, Range, as_mhz, max_mic_mhz, min_mic_mhz }
 import ./plan { Band, Clearances, Mic, Plan, Rules, Tuning }
 import ./plan_format {
-  gives_clearance, gives_mic, is_understood, keeps_apart, puts_mic_outside_limit,
+  gives_band, gives_clearance, gives_mic, gives_tuning, is_understood, keeps_apart, locks,
+  puts_mic_outside_limit,
 }
 
 pub type Problem =
@@ -133,6 +134,31 @@ pub fn from_words(lines: [List<Str>]) -> Plan {
     }
   }
 
+  claim if succeeds {
+    every band: Band {
+      result.rules.blocked.has(band) == lines.any(words => gives_band(words, band))
+    }
+  }
+
+  claim if succeeds {
+    every name: Text, tuning: Tuning {
+      (result.rules.tunings.get(name) == tuning)
+        == lines.any(words => gives_tuning(words, name, tuning))
+    }
+  }
+
+  claim if succeeds {
+    every name: Text {
+      result.rules.locked.has(name) == lines.any(words => locks(words, name))
+    }
+  }
+
+  claim if succeeds {
+    every mic in result.mics {
+      if result.rules.tuning_of(mic) is some(tuning) { tuning.has(mic.khz) }
+    }
+  }
+
   // The limit refuses no plan whose microphones are all within it.
   claim if fails InvalidPlan { problem: :mic_out_of_range(_, _), .. } {
     lines.any(words => puts_mic_outside_limit(words))
@@ -152,6 +178,19 @@ pub fn from_words(lines: [List<Str>]) -> Plan {
 
     invariant every one: Text, other: Text {
       draft.keeps_apart(one, other) == lines[..index].any(done => keeps_apart(done, one, other))
+    }
+
+    invariant every band: Band {
+      draft.blocked.has(band) == lines[..index].any(done => gives_band(done, band))
+    }
+
+    invariant every name: Text, tuning: Tuning {
+      (draft.tunings.get(name) == tuning)
+        == lines[..index].any(done => gives_tuning(done, name, tuning))
+    }
+
+    invariant every name: Text {
+      draft.locked.has(name) == lines[..index].any(done => locks(done, name))
     }
 
     draft.add_line(index + 1, words) catch problem {
@@ -216,6 +255,25 @@ fn Draft.add_line(edit self, line_number: Int, words: [Str]) {
     every one: Text, other: Text {
       @keeps_apart(one, other)
         == ((old self).keeps_apart(one, other) or keeps_apart(words, one, other))
+    }
+  }
+
+  claim if succeeds {
+    every band: Band {
+      @blocked.has(band) == ((old @blocked).has(band) or gives_band(words, band))
+    }
+  }
+
+  claim if succeeds {
+    every name: Text, tuning: Tuning {
+      spec was_given = (old @tunings).get(name) == tuning
+      (@tunings.get(name) == tuning) == (was_given or gives_tuning(words, name, tuning))
+    }
+  }
+
+  claim if succeeds {
+    every name: Text {
+      @locked.has(name) == ((old @locked).has(name) or locks(words, name))
     }
   }
 

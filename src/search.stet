@@ -125,7 +125,19 @@ fn add_triples(edit found: List<Clash>, plan: Plan, mix: TripleMix, a: Mic, b: M
 }
 
 fn add_bands(edit found: List<Clash>, plan: Plan, victim: Mic) {
-  for band in plan.rules.blocked.keys().sorted_by(band => band.label[..]) {
+  claim every clash: Clash {
+    spec is_new = lands_on(plan, victim, clash) and clash.signal is :blocked(_, _)
+    found.count_of(clash) == (old found).count_of(clash) + Int(is_new)
+  }
+
+  bands = plan.rules.blocked.keys().sorted_by(band => band.label[..])
+  for i, band in bands {
+    invariant every clash: Clash {
+      spec is_tried = clash.signal is :blocked(done, _) and bands[..i].has(done)
+      found.count_of(clash)
+        == (old found).count_of(clash) + Int(is_tried and lands_on(plan, victim, clash))
+    }
+
     signal = Signal.blocked(band, band.range.nearest_to(victim.khz))
     keep_if_clash(edit found, plan, Clash { signal, victim })
   }
