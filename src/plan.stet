@@ -85,5 +85,14 @@ pub fn Plan.without(take self, name: Str) -> Plan {
 }
 
 pub fn Plan.with_mic_at(take self, name: Str, khz: MicKhz) -> Plan {
+  claim identical(result.rules, old @rules)
+  claim every mic in old @mics {
+    result.mics.has(if mic.name == name { Mic { ..mic, khz } } else { mic })
+  }
+
+  claim every mic in result.mics {
+    if mic.name == name { mic.khz == khz } else { (old @mics).has(mic) }
+  }
+
   Plan(@mics.map(mic => if mic.name == name { Mic { ..mic, khz } } else { mic }), @rules)
 }

@@ -1,8 +1,10 @@
 // Moves microphones out of their clashes, one at a time.
+import ./clash { Clash }
+import ./dial { is_no_worse }
 import ./frequency { MicKhz }
 import ./plan { Mic, Plan }
-import ./room
-import ./verdict { Verdict }
+import ./room { is_free }
+import ./verdict { Verdict, is_clash_of, times_blamed }
 
 // The microphone is as it was before the move.
 pub data Move { mic: Mic, to: MicKhz, clears: Int }
@@ -12,32 +14,116 @@ pub data Retuning {
   plan: Plan,
   // The microphones that may move and are still part of a clash, in order of name.
   stuck: List<Text>,
+  // The plan before each move, and after the last. Only proofs keep these.
+  stages: ProofOnly<List<Stage>>,
+}
+
+pub data Stage { plan: Plan, verdict: Verdict }
+
+pub spec fn Stage.has_its_verdict(self) -> Bool {
+  every clash: Clash {
+    @verdict.clashes.count_of(clash) == Int(is_clash_of(@plan, clash))
+  }
+}
+
+pub spec fn Stage.blame(self, mic: Mic) -> Int { times_blamed(@verdict.clashes, mic.name) }
+
+pub spec fn Stage.is_waiting(self, mic: Mic) -> Bool {
+  @plan.mics.has(mic) and @plan.rules.may_move(mic) and @blame(mic) > 0
+}
+
+pub spec fn Stage.can_move(self, mic: Mic, khz: MicKhz) -> Bool {
+  @is_waiting(mic) and is_free(@plan, mic, khz)
+}
+
+// The move is made by the microphone with the most clashes, and then the first by name, of those
+// that can move. It goes to its nearest free frequency, and then the lower.
+pub spec fn Stage.calls_for(self, move: Move) -> Bool {
+  @can_move(move.mic, move.to) and move.clears == @blame(move.mic) and every mic: Mic, khz: MicKhz {
+    if @can_move(mic, khz) {
+      if mic == move.mic {
+        is_no_worse(move.to, khz, mic.khz)
+      } else {
+        @blame(mic) < move.clears or (@blame(mic) == move.clears and move.mic.name < mic.name)
+      }
+    }
+  }
+}
+
+pub spec fn Stage.is_last(self) -> Bool {
+  every mic: Mic, khz: MicKhz { not @can_move(mic, khz) }
+}
+
+// The two plans differ only by this move.
+pub spec fn Move.leads(self, before: Plan, after: Plan) -> Bool {
+  identical(after.rules, before.rules) and every mic: Mic {
+    after.mics.has(mic)
+      == if mic.name == @mic.name { mic == Mic { ..@mic, khz: @to } } else { before.mics.has(mic) }
+  }
+}
+
+// The stages lead from the start by these moves, each of which was called for.
+pub spec fn follow(stages: [Stage], start: Plan, moves: [Move]) -> Bool {
+  stages.size == moves.size + 1
+    and identical(stages[0].plan, start)
+    and (every stage in stages { stage.has_its_verdict() })
+    and every i in 0..moves.size {
+      stages[i].calls_for(moves[i]) and moves[i].leads(stages[i].plan, stages[i + 1].plan)
+    }
 }
 
 // A microphone that has moved is part of no clash from then on, so none moves twice.
 pub fn Retuning.of(start: Plan) -> Retuning {
-  var plan = start, moves = List<Move>()
-  loop {
-    verdict = Verdict.of(plan)
-    move = next_move(plan, verdict) else return Retuning {
-      moves,
-      stuck: waiting(plan, verdict).map(mic => mic.name).sorted(),
-      plan,
+  claim follow(result.stages, start, result.moves)
+  claim result.stages.last() is some(last)
+    and identical(last.plan, result.plan)
+    and last.is_last()
+    and every name: Text {
+      result.stuck.has(name) == last.plan.mics.any(mic => mic.name == name and last.is_waiting(mic))
     }
 
-    plan = plan.with_mic_at(move.mic.name, move.to)
+  var stage = Stage.of(start), moves = List<Move>()
+  spec var stages: List<Stage> = [stage]
+  while stage.next_move() is some(move) {
+    invariant follow(stages, start, moves) and identical(stages[moves.size], stage)
+
+    stage = Stage.of(move.apply(take stage.plan))
     moves.push(move)
+    spec stages = stages + [stage]
   }
+
+  stuck = stage.waiting().map(mic => mic.name).sorted()
+  Retuning { moves, plan: stage.plan, stuck, stages: proof_only(stages) }
 }
 
-fn waiting(plan: Plan, verdict: Verdict) -> List<Mic> {
-  plan.mics.filter(mic => plan.rules.may_move(mic) and verdict.blame_of(mic.name) > 0)
+fn Move.apply(self, take plan: Plan) -> Plan {
+  proved require plan.mics.has(@mic)
+  claim @leads(old plan, result)
+
+  plan.with_mic_at(@mic.name, @to)
 }
 
-fn next_move(plan: Plan, verdict: Verdict) -> Move? {
-  for mic in waiting(plan, verdict).sorted_by(mic => (-verdict.blame_of(mic.name), mic.name[..])) {
-    if room.nearest_free(plan, mic) is some(to) {
-      return Move { mic, to, clears: verdict.blame_of(mic.name) }
+fn Stage.of(take plan: Plan) -> Stage {
+  claim identical(result.plan, old plan) and result.has_its_verdict()
+
+  Stage { verdict: Verdict.of(plan), plan }
+}
+
+fn Stage.waiting(self) -> List<Mic> {
+  claim every mic: Mic { result.has(mic) == @is_waiting(mic) }
+
+  @plan.mics.filter(mic => @plan.rules.may_move(mic) and @verdict.blame_of(mic.name) > 0)
+}
+
+fn Stage.next_move(self) -> Move? {
+  claim if result is some(move) { @calls_for(move) } else { @is_last() }
+
+  queue = @waiting().sorted_by(mic => (-@verdict.blame_of(mic.name), mic.name[..]))
+  for i, mic in queue {
+    invariant every tried in queue[..i], khz: MicKhz { not is_free(@plan, tried, khz) }
+
+    if room.nearest_free(@plan, mic) is some(to) {
+      return Move { mic, to, clears: @verdict.blame_of(mic.name) }
     }
   }
 

@@ -98,7 +98,11 @@ fn add_blame(edit blame: Map<Text, Int>, mics: [Mic]) {
 pub fn Verdict.is_clean(self) -> Bool { @clash_count == 0 }
 
 // How many clashes this microphone is part of.
-pub fn Verdict.blame_of(self, name: Str) -> Int { @blame.get(name) else 0 }
+pub fn Verdict.blame_of(self, name: Str) -> Int {
+  claim result == times_blamed(@clashes, name)
+
+  @blame.get(name) else 0
+}
 
 // Returns none for a clean plan. Every microphone that ties is named, so no order picks a winner.
 pub fn Verdict.best_removal(self) -> Removal? {
