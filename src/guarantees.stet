@@ -1,9 +1,13 @@
 // The rules in NOTES.md, as claims about the functions that the commands call.
+part retuning_guarantees
+
 import ./clash { Clash, Kind, Signal, Term }
-import ./frequency
-import ./plan { Band, Mic, Plan, Rules }
+import ./frequency { MicKhz }
+import ./plan { Band, Mic, Plan, Rules, Tuning }
 import ./plan_file { from_words }
 import ./plan_format
+import ./retuning { Move, Retuning, Stage, follow }
+import ./room { is_free, would_be_part_of }
 import ./search { clashes_on }
 import ./verdict { Verdict, blames, is_clash_of, times_blamed }
 

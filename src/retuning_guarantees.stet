@@ -1,0 +1,168 @@
+// The rules in NOTES.md that are about moves.
+part of guarantees
+
+pub proof fn a_move_clears_what_it_says_and_creates_none(start: Plan, index: Int) {
+  require 0 <= index < Retuning.of(start).moves.size
+
+  spec retuning = Retuning.of(start)
+  spec move = retuning.moves[index]
+  spec before = retuning.stages[index].plan
+  spec after = retuning.stages[index + 1].plan
+  claim every clash: Clash {
+    is_clash_of(after, clash) == (is_clash_of(before, clash) and not blames(clash, move.mic.name))
+  }
+
+  claim move.clears > 0
+  claim Verdict.of(before).clash_count - Verdict.of(after).clash_count == move.clears
+
+  prove every clash: Clash {
+    is_clash_of(after, clash) == (is_clash_of(before, clash) and not blames(clash, move.mic.name))
+  } by {
+    a_move_keeps_just_the_other_clashes(before, move, after, clash)
+  }
+
+  losing_a_microphones_clashes(retuning.stages[index], after, move.mic.name)
+}
+
+proof fn a_move_keeps_just_the_other_clashes(before: Plan, move: Move, after: Plan, clash: Clash) {
+  require is_free(before, move.mic, move.to), move.leads(before, after)
+  claim is_clash_of(after, clash)
+    == (is_clash_of(before, clash) and not blames(clash, move.mic.name))
+
+  prove not would_be_part_of(before, Mic { ..move.mic, khz: move.to }, clash)
+}
+
+proof fn losing_a_microphones_clashes(before: Stage, after: Plan, name: Text) {
+  require before.has_its_verdict()
+  require every clash: Clash {
+    is_clash_of(after, clash) == (is_clash_of(before.plan, clash) and not blames(clash, name))
+  }
+
+  claim Verdict.of(before.plan).clash_count - Verdict.of(after).clash_count
+    == times_blamed(before.verdict.clashes, name)
+
+  prove is_permutation(Verdict.of(before.plan).clashes, before.verdict.clashes)
+
+  spec kept = before.verdict.clashes.filter(clash => not blames(clash, name))
+  prove is_permutation(Verdict.of(after).clashes, kept)
+}
+
+proof fn the_rules_never_change(stages: [Stage], start: Plan, moves: [Move], index: Int) {
+  require follow(stages, start, moves), 0 <= index <= moves.size
+  claim identical(stages[index].plan.rules, start.rules)
+  claim every mic in stages[index].plan.mics {
+    start.mics.any(first => first.name == mic.name and first.group == mic.group)
+  }
+
+  if index > 0 { the_rules_never_change(stages, start, moves, index - 1) }
+}
+
+// Do these lines give the microphone this tuning, by its own name or else by its group's?
+spec fn is_listed_tuning(lines: [List<Str>], mic: Mic, tuning: Tuning) -> Bool {
+  has_own = any own: Tuning {
+    lines.any(words => plan_format.gives_tuning(words, mic.name, own))
+  }
+
+  name = if has_own { mic.name } else { mic.group else mic.name }
+  lines.any(words => plan_format.gives_tuning(words, name, tuning))
+}
+
+spec fn is_listed_as_locked(lines: [List<Str>], mic: Mic) -> Bool {
+  any name in [mic.name, mic.group else mic.name] {
+    lines.any(words => plan_format.locks(words, name))
+  }
+}
+
+pub proof fn the_lines_say_who_may_move_and_where(lines: [List<Str>], mic: Mic, tuning: Tuning) {
+  claim if from_words(lines) returns plan {
+    (plan.rules.tuning_of(mic) == tuning) == is_listed_tuning(lines, mic, tuning)
+      and plan.rules.may_move(mic)
+        == (plan.rules.tuning_of(mic) is not none and not is_listed_as_locked(lines, mic))
+  }
+}
+
+pub proof fn a_tuning_has_just_its_steps(tuning: Tuning, khz: MicKhz) {
+  claim tuning.has(khz) == any steps: Int {
+    steps >= 0 and khz == tuning.range.low + steps * tuning.step and khz <= tuning.range.high
+  }
+
+  spec steps = (khz - tuning.range.low) / tuning.step
+  prove if tuning.has(khz) { khz == tuning.range.low + steps * tuning.step }
+}
+
+pub proof fn a_move_is_one_that_the_plan_allows(start: Plan, index: Int) {
+  require 0 <= index < Retuning.of(start).moves.size
+
+  spec retuning = Retuning.of(start)
+  spec move = retuning.moves[index]
+  claim start.mics.any(mic => mic.name == move.mic.name and mic.group == move.mic.group)
+  claim start.rules.may_move(move.mic)
+  claim start.rules.tuning_of(move.mic) is some(tuning) and tuning.has(move.to)
+
+  the_rules_never_change(retuning.stages, start, retuning.moves, index)
+}
+
+// These say what would hurt on stage, whatever the moves were.
+
+pub proof fn retuning_drops_nobody_and_leaves_the_locked_alone(start: Plan, mic: Mic) {
+  require start.mics.has(mic)
+
+  spec end = Retuning.of(start).plan
+  claim end.mics.any(kept => kept.name == mic.name and kept.group == mic.group)
+  claim if not start.rules.may_move(mic) { end.mics.has(mic) }
+
+  spec retuning = Retuning.of(start)
+  still_there(retuning.stages, start, retuning.moves, retuning.moves.size, mic)
+}
+
+proof fn still_there(stages: [Stage], start: Plan, moves: [Move], index: Int, mic: Mic) {
+  require follow(stages, start, moves), 0 <= index <= moves.size, start.mics.has(mic)
+  claim stages[index].plan.mics.any(kept => kept.name == mic.name and kept.group == mic.group)
+  claim if not start.rules.may_move(mic) { stages[index].plan.mics.has(mic) }
+
+  if index > 0 {
+    still_there(stages, start, moves, index - 1, mic)
+    the_rules_never_change(stages, start, moves, index - 1)
+    spec move = moves[index - 1]
+    still_there_after(stages[index - 1].plan, move, stages[index].plan, mic)
+  }
+}
+
+proof fn still_there_after(before: Plan, move: Move, after: Plan, mic: Mic) {
+  require before.mics.has(move.mic), move.leads(before, after)
+  require before.mics.any(kept => kept.name == mic.name and kept.group == mic.group)
+  claim after.mics.any(kept => kept.name == mic.name and kept.group == mic.group)
+
+  prove after.mics.has(Mic { ..move.mic, khz: move.to })
+  prove every kept in before.mics { kept == move.mic or after.mics.has(kept) }
+}
+
+pub proof fn retuning_ends_with_no_new_clash(start: Plan, clash: Clash) {
+  require is_clash_of(Retuning.of(start).plan, clash)
+  claim is_clash_of(start, clash)
+
+  spec retuning = Retuning.of(start)
+  was_there_at_the_start(retuning.stages, start, retuning.moves, retuning.moves.size, clash)
+}
+
+proof fn was_there_at_the_start(
+  stages: [Stage],
+  start: Plan,
+  moves: [Move],
+  index: Int,
+  clash: Clash,
+) {
+  require follow(stages, start, moves), 0 <= index <= moves.size
+  require is_clash_of(stages[index].plan, clash)
+  claim is_clash_of(start, clash)
+
+  if index > 0 {
+    a_move_keeps_just_the_other_clashes(
+      stages[index - 1].plan,
+      moves[index - 1],
+      stages[index].plan,
+      clash,
+    )
+    was_there_at_the_start(stages, start, moves, index - 1, clash)
+  }
+}
