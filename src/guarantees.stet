@@ -152,6 +152,23 @@ pub proof fn order_never_changes_the_verdict(mics: [Mic], shuffled: [Mic], rules
   same_clashes_same_verdict(one, other)
 }
 
+proof fn shuffled_lines_make_alike_plans(lines: [List<Str>], shuffled: [List<Str>]) {
+  require is_permutation(lines, shuffled)
+  claim if from_words(lines) returns one and from_words(shuffled) returns other {
+    are_alike(one, other)
+  }
+
+  if from_words(lines) returns one and from_words(shuffled) returns other {
+    permutation_has_same_items(lines, shuffled)
+    prove every a: Mic, b: Mic { one.rules.can_meet(a, b) == other.rules.can_meet(a, b) } by {
+      the_lines_say_who_can_meet(lines, a, b)
+      the_lines_say_who_can_meet(shuffled, a, b)
+    }
+
+    prove one.rules.clearances == other.rules.clearances
+  }
+}
+
 pub proof fn the_order_of_lines_never_changes_the_verdict(
   lines: [List<Str>],
   shuffled: [List<Str>],
@@ -163,13 +180,7 @@ pub proof fn the_order_of_lines_never_changes_the_verdict(
   }
 
   if from_words(lines) returns one and from_words(shuffled) returns other {
-    permutation_has_same_items(lines, shuffled)
-    prove every a: Mic, b: Mic { one.rules.can_meet(a, b) == other.rules.can_meet(a, b) } by {
-      the_lines_say_who_can_meet(lines, a, b)
-      the_lines_say_who_can_meet(shuffled, a, b)
-    }
-
-    prove one.rules.clearances == other.rules.clearances
+    shuffled_lines_make_alike_plans(lines, shuffled)
     alike_plans_have_the_same_clashes(one, other)
     same_clashes_same_verdict(Verdict.of(one), Verdict.of(other))
   }

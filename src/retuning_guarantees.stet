@@ -166,3 +166,120 @@ proof fn was_there_at_the_start(
     was_there_at_the_start(stages, start, moves, index - 1, clash)
   }
 }
+
+// The plans differ only in how they were written down, tunings and locks included.
+spec fn retune_alike(one: Plan, other: Plan) -> Bool {
+  are_alike(one, other) and every mic: Mic {
+    one.rules.tuning_of(mic) == other.rules.tuning_of(mic)
+      and one.rules.may_move(mic) == other.rules.may_move(mic)
+  }
+}
+
+proof fn alike_stages_have_the_same_blame(one: Stage, other: Stage) {
+  require are_alike(one.plan, other.plan), one.has_its_verdict(), other.has_its_verdict()
+  claim every mic: Mic { one.blame(mic) == other.blame(mic) }
+
+  prove every clash: Clash {
+    is_clash_of(one.plan, clash) == is_clash_of(other.plan, clash)
+  }
+
+  prove is_permutation(one.verdict.clashes, other.verdict.clashes)
+}
+
+proof fn alike_plans_have_the_same_room(one: Plan, other: Plan, mic: Mic, khz: MicKhz) {
+  require retune_alike(one, other)
+  claim is_free(one, mic, khz) == is_free(other, mic, khz)
+
+  spec moved = Mic { ..mic, khz }
+  prove every clash: Clash {
+    would_be_part_of(one, moved, clash) == would_be_part_of(other, moved, clash)
+  }
+}
+
+proof fn alike_stages_have_the_same_choices(one: Stage, other: Stage, move: Move) {
+  require retune_alike(one.plan, other.plan), one.has_its_verdict(), other.has_its_verdict()
+  claim one.can_move(move.mic, move.to) == other.can_move(move.mic, move.to)
+  claim one.blame(move.mic) == other.blame(move.mic)
+
+  alike_stages_have_the_same_blame(one, other)
+  alike_plans_have_the_same_room(one.plan, other.plan, move.mic, move.to)
+}
+
+proof fn alike_stages_call_for_one_move(one: Stage, other: Stage, move: Move, other_move: Move) {
+  require retune_alike(one.plan, other.plan), one.has_its_verdict(), other.has_its_verdict()
+  require one.calls_for(move), other.calls_for(other_move)
+  claim move == other_move
+
+  alike_stages_have_the_same_choices(one, other, move)
+  alike_stages_have_the_same_choices(one, other, other_move)
+}
+
+proof fn one_move_keeps_plans_alike(
+  one: Plan,
+  other: Plan,
+  move: Move,
+  next: Plan,
+  other_next: Plan,
+) {
+  require retune_alike(one, other), move.leads(one, next), move.leads(other, other_next)
+  claim retune_alike(next, other_next)
+}
+
+proof fn alike_so_far(one: Retuning, start: Plan, other: Retuning, other_start: Plan, index: Int) {
+  require follow(one.stages, start, one.moves), follow(other.stages, other_start, other.moves)
+  require retune_alike(start, other_start), 0 <= index <= min(one.moves.size, other.moves.size)
+  claim retune_alike(one.stages[index].plan, other.stages[index].plan)
+  claim one.moves[..index] == other.moves[..index]
+
+  if index > 0 {
+    spec last = index - 1
+    alike_so_far(one, start, other, other_start, last)
+    alike_stages_call_for_one_move(
+      one.stages[last],
+      other.stages[last],
+      one.moves[last],
+      other.moves[last],
+    )
+    one_move_keeps_plans_alike(
+      one.stages[last].plan,
+      other.stages[last].plan,
+      one.moves[last],
+      one.stages[index].plan,
+      other.stages[index].plan,
+    )
+  }
+}
+
+proof fn alike_plans_have_the_same_moves(start: Plan, other_start: Plan) {
+  require retune_alike(start, other_start)
+  claim Retuning.of(start).moves == Retuning.of(other_start).moves
+
+  spec one = Retuning.of(start)
+  spec other = Retuning.of(other_start)
+  spec end = min(one.moves.size, other.moves.size)
+  alike_so_far(one, start, other, other_start, end)
+
+  // Neither has a move left once the other has stopped.
+  if end < one.moves.size {
+    alike_stages_have_the_same_choices(one.stages[end], other.stages[end], one.moves[end])
+  }
+
+  if end < other.moves.size {
+    alike_stages_have_the_same_choices(one.stages[end], other.stages[end], other.moves[end])
+  }
+}
+
+pub proof fn the_order_of_lines_never_changes_the_moves(lines: [List<Str>], shuffled: [List<Str>]) {
+  require is_permutation(lines, shuffled)
+  claim if from_words(lines) returns one and from_words(shuffled) returns other {
+    Retuning.of(one).moves == Retuning.of(other).moves
+  }
+
+  if from_words(lines) returns one and from_words(shuffled) returns other {
+    shuffled_lines_make_alike_plans(lines, shuffled)
+    permutation_has_same_items(lines, shuffled)
+    prove every name: Text { one.rules.tunings.get(name) == other.rules.tunings.get(name) }
+    prove every name: Text { one.rules.locked.has(name) == other.rules.locked.has(name) }
+    alike_plans_have_the_same_moves(one, other)
+  }
+}
