@@ -108,7 +108,21 @@ fn print_report(plan: Plan) -> u8 {
   if verdict.is_clean() { exit_clean } else { exit_clashes }
 }
 
+spec fn is_retuned(plan: Plan) -> Bool {
+  last Retuning.of returned retuning and identical(plan, retuning.plan)
+}
+
 fn retune(file: cli.File, options: RetuneOptions) -> u8 {
+  claim if fails { Console.print never called }
+  claim if options.save is none { save_plan never called }
+  claim never uses files except [files.read, save_plan]
+
+  // What's saved and what's reported are one plan, which is the retuning of what was read.
+  claim before Retuning.of(start) { last parse_plan returned read and identical(start, read) }
+  claim before save_plan(_, _, plan) { is_retuned(plan) }
+  claim before print_report(plan) { is_retuned(plan) }
+  claim if succeeds { last print_report returned code and result == code }
+
   text = read_text(file)
   retuning = Retuning.of(parse_plan(file, text))
   if options.save is some(new_file) {
@@ -119,7 +133,15 @@ fn retune(file: cli.File, options: RetuneOptions) -> u8 {
   print_report(retuning.plan)
 }
 
+// Editing the text is only tested, so the result is read back before it's saved.
 fn save_plan(file: cli.File, text: Str, plan: Plan) {
+  claim before io.save_new(_, saved, _) {
+    saved == text.bytes
+      and last plan_file.parse(parsed) returned read
+      and parsed == text
+      and read == plan
+  }
+
   read_back = plan_file.parse(text) catch _ { panic("the new plan can't be read back") }
   if read_back != plan { panic("the new plan reads back as another") }
   save_or_leave_nothing(file.path(), text) catch e { fail BadInput { message: "{e.unquoted()}" } }
