@@ -29,6 +29,7 @@ proof fn a_move_keeps_just_the_other_clashes(before: Plan, move: Move, after: Pl
   claim is_clash_of(after, clash)
     == (is_clash_of(before, clash) and not blames(clash, move.mic.name))
 
+  // A new clash would have to have the microphone in it, and that has gone to a free frequency.
   prove not would_be_part_of(before, Mic { ..move.mic, khz: move.to }, clash)
 }
 
@@ -85,9 +86,6 @@ pub proof fn a_tuning_has_just_its_steps(tuning: Tuning, khz: MicKhz) {
   claim tuning.has(khz) == any steps: Int {
     steps >= 0 and khz == tuning.range.low + steps * tuning.step and khz <= tuning.range.high
   }
-
-  spec steps = (khz - tuning.range.low) / tuning.step
-  prove if tuning.has(khz) { khz == tuning.range.low + steps * tuning.step }
 }
 
 pub proof fn a_move_is_one_that_the_plan_allows(start: Plan, index: Int) {
@@ -134,7 +132,6 @@ proof fn still_there_after(before: Plan, move: Move, after: Plan, mic: Mic) {
   claim after.mics.any(kept => kept.name == mic.name and kept.group == mic.group)
 
   prove after.mics.has(Mic { ..move.mic, khz: move.to })
-  prove every kept in before.mics { kept == move.mic or after.mics.has(kept) }
 }
 
 pub proof fn retuning_ends_with_no_new_clash(start: Plan, clash: Clash) {
@@ -214,17 +211,6 @@ proof fn alike_stages_call_for_one_move(one: Stage, other: Stage, move: Move, ot
   alike_stages_have_the_same_choices(one, other, other_move)
 }
 
-proof fn one_move_keeps_plans_alike(
-  one: Plan,
-  other: Plan,
-  move: Move,
-  next: Plan,
-  other_next: Plan,
-) {
-  require retune_alike(one, other), move.leads(one, next), move.leads(other, other_next)
-  claim retune_alike(next, other_next)
-}
-
 proof fn alike_so_far(one: Retuning, start: Plan, other: Retuning, other_start: Plan, index: Int) {
   require follow(one.stages, start, one.moves), follow(other.stages, other_start, other.moves)
   require retune_alike(start, other_start), 0 <= index <= min(one.moves.size, other.moves.size)
@@ -239,13 +225,6 @@ proof fn alike_so_far(one: Retuning, start: Plan, other: Retuning, other_start: 
       other.stages[last],
       one.moves[last],
       other.moves[last],
-    )
-    one_move_keeps_plans_alike(
-      one.stages[last].plan,
-      other.stages[last].plan,
-      one.moves[last],
-      one.stages[index].plan,
-      other.stages[index].plan,
     )
   }
 }

@@ -116,9 +116,6 @@ proof fn clear_is_in_no_clash(plan: Plan, moved: Mic, others: [Mic], clash: Clas
 proof fn no_pair_is_spoiled(rules: Rules, a: Mic, b: Mic, others: [Mic], khz: Int) {
   require is_clear(rules, others, others, khz), others.has(a), others.has(b), rules.can_meet(a, b)
   claim not spoils_pair(a.khz, b.khz, khz, rules.clearances.pair)
-
-  prove not clashes_with_two(rules, a, b, others, khz)
-  prove not clashes_with_two(rules, b, a, others, khz)
 }
 
 proof fn no_triple_is_spoiled(rules: Rules, a: Mic, b: Mic, c: Mic, others: [Mic], khz: Int) {
@@ -126,17 +123,13 @@ proof fn no_triple_is_spoiled(rules: Rules, a: Mic, b: Mic, c: Mic, others: [Mic
   require rules.can_three_meet(a, b, c)
   claim not spoils_triple(a.khz, b.khz, c.khz, khz, rules.clearances.triple)
 
+  // One of the six orders is the one that the loops take.
   in_order(rules, a, b, c, others, khz)
   in_order(rules, a, c, b, others, khz)
   in_order(rules, b, a, c, others, khz)
   in_order(rules, b, c, a, others, khz)
   in_order(rules, c, a, b, others, khz)
   in_order(rules, c, b, a, others, khz)
-  a_and_b_can_swap(a.khz, b.khz, c.khz, khz, rules.clearances.triple)
-}
-
-proof fn a_and_b_can_swap(a: Int, b: Int, c: Int, khz: Int, clearance: Int) {
-  claim spoils_triple(a, b, c, khz, clearance) == spoils_triple(b, a, c, khz, clearance)
 }
 
 proof fn in_order(rules: Rules, a: Mic, b: Mic, c: Mic, others: [Mic], khz: Int) {
@@ -145,8 +138,6 @@ proof fn in_order(rules: Rules, a: Mic, b: Mic, c: Mic, others: [Mic], khz: Int)
   claim if a.khz <= b.khz <= c.khz {
     not spoils_any_triple(a.khz, b.khz, c.khz, khz, rules.clearances.triple)
   }
-
-  prove not clashes_with_two(rules, a, b, others, khz)
 }
 
 proof fn in_no_clash_is_clear(plan: Plan, moved: Mic, others: [Mic]) {
@@ -238,8 +229,4 @@ proof fn no_spelling_clashes(plan: Plan, moved: Mic, a: Mic, b: Mic, c: Mic, vic
   claim not Clash { signal: :triple(:sum, a, b, c), victim }.breaks(plan.rules)
   claim not Clash { signal: :triple(:two_less_one, a, b, c), victim }.breaks(plan.rules)
   claim not Clash { signal: :triple(:one_less_two, a, b, c), victim }.breaks(plan.rules)
-
-  prove not would_be_part_of(plan, moved, Clash { signal: :triple(:sum, a, b, c), victim })
-  prove not would_be_part_of(plan, moved, Clash { signal: :triple(:two_less_one, a, b, c), victim })
-  prove not would_be_part_of(plan, moved, Clash { signal: :triple(:one_less_two, a, b, c), victim })
 }
