@@ -2,7 +2,8 @@
 
 Checks a wireless microphone plan for stray signals from pairs and triples of transmitters, in exact
 whole kilohertz. It names the transmitters behind each clash, says which single removal clears the
-most, and shows which saved plans the old C checker in legacy/ wrongly called clean.
+most, retunes a plan around its clashes and the local TV, and shows which saved plans the old C
+checker in legacy/ wrongly called clean.
 
 ## Running it
 Build it with `stet build -o tmp/micclash`, which needs a C compiler. Keep the folder
@@ -25,12 +26,19 @@ micclash.foreign beside the program.
         triple: 607.000 (guitar) + 609.000 (bass) - 610.025 (keys) = 605.975 MHz, 25 kHz from lead at 606.000 MHz (needs 50 kHz)
     The old check wrongly called 1 of 2 plans clean: plans/leeds.plan
 
-Both commands exit with 0 if every plan is clean, 1 if any has a clash, and 2 for a wrong command
-line, a plan that can't be read or a missing micclash.foreign. Output that can't be written gives
-101, or 141 for a closed pipe.
+    $ tmp/micclash retune plans/hull.plan --save tmp/hull.plan
+    move bass from 608.000 to 607.900 MHz, which clears 2
+    move keys from 613.900 to 613.700 MHz, which clears 1
+    Clean: no clashes among 4 microphones.
+
+Each command exits with 0 if every plan is clean, 1 if any has a clash, and 2 for a wrong command
+line, a plan that can't be read or saved, or a missing micclash.foreign. `retune` goes by the new
+plan. Output that can't be written gives 101, or 141 for a closed pipe.
 
 Checking 200 scattered microphones that are all on together takes about a second, and 600 about 40.
 A plan with more clashes takes longer. 600 that take turns in acts of ten take under a second.
+Retuning 40 scattered microphones with 5,000 frequencies each takes under two seconds, and 200 that
+have no room about 50. The whole plan is checked again after each move.
 
 ## A plan
 
@@ -47,12 +55,22 @@ A plan with more clashes takes longer. 600 that take turns in acts of ten take u
     never-together support headliner
     never-together lead spare
 
+    tuning headliner 606 MHz to 614 MHz step 25 kHz
+    locked lead host
+    blocked tv39 614 MHz to 622 MHz
+
 A `mic` has a one-word name, a frequency in MHz or kHz, and perhaps a group. `never-together` lists
 groups or microphones of which no two are ever on at once. All others are taken to be on together.
 
 A microphone has to be from 25 to 7000 MHz, both included, in whichever unit it's written. A plan
 with one outside that is refused, which catches a slip such as 608 kHz for 608 MHz. A wrong digit,
 or a wrong unit on a clearance, can't be told from a right one.
+
+`tuning` names a microphone or a group. It can tune to the low end, and to each whole number of
+steps above that, up to and including the high end. A microphone's own line outranks its group's,
+and a plan with a microphone that's off its tuning is refused. `locked` lists microphones or groups.
+`blocked` gives a label and a band, which may be one frequency. The ends of a tuning or a band have
+to be from 25 to 7000 MHz too. A name can have only one tuning, and a label only one band.
 
 All three clearances are required. It's a clash when one of these signals is nearer than its
 clearance to another microphone, and all the microphones involved can be on at once:
@@ -66,29 +84,55 @@ clearance to another microphone, and all the microphones involved can be on at o
 Only these count. Higher orders, such as 3A - 2B, and a transmitter's own harmonics, such as 2A,
 don't.
 
+A microphone inside a blocked band, or nearer to it than the spacing clearance, has one clash with
+that band, which blames it alone. A band makes no strays, and strays may land in it.
+
+## Retuning
+A microphone may move if it has a tuning, and neither it nor its group is locked. A frequency is
+free for it if it can tune there and would be part of no clash, as source or victim, with the others
+where they now are.
+
+Of the microphones that may move, are part of a clash and have a free frequency, the one that's part
+of the most clashes moves, the first by name on a tie. It goes to its nearest free frequency, the
+lower on a tie. This repeats until none can move. `retune` prints the moves, then `No room for` any
+that may move and are still part of a clash, and then all that `check` would print for the new plan.
+
+Retuning can miss a clean plan, or one with fewer moves. It moves one microphone at a time, never
+undoes a move, and never moves one that's in no clash to make room for another.
+
+`--save FILE` writes the new plan, clean or not. It's the old file byte for byte, except for each
+moved microphone's number and unit. If FILE already exists or can't be written, `retune` reports its
+name, changes no file and prints nothing on standard output. Without `--save` it writes no file.
+
 ## What's proved
 The proofs start from the words on each line of a plan, and stop at the values that get printed.
-They say nothing of a run that panics or runs out of memory. Most are stated in src/guarantees.stet,
-and src/plan_format.stet says what a line means.
+They say nothing of a run that panics or runs out of memory. Most are stated in src/guarantees.stet
+and src/retuning_guarantees.stet, and src/plan_format.stet says what a line means.
 
 **Reading.** If a plan is accepted:
-- It has just the microphones, groups and clearances that its lines give, no line was skipped, and
-  no two microphones have the same name.
+- It has just the microphones, groups, clearances, bands, tunings and locks that its lines give, no
+  line was skipped, and no two microphones have the same name.
+- A microphone's tuning is its own, or else its group's, and it's on that tuning. It may move
+  exactly when it has one and no `locked` line names it or its group.
+- The ends of each tuning and band are in order, and from 25 to 7000 MHz.
 - Two microphones are kept apart exactly when one `never-together` line has two different names, one
   for each of them. That may be the microphone's own name or its group's.
 - Any frequency that's spelled like 606125 kHz or 606.125 MHz is read exactly.
 - Each of its microphones is from 25 to 7000 MHz. Changing kHz to MHz, or MHz to kHz, on any one of
   them gets the plan refused, however the number is spelled.
 
-A plan is refused for that limit only if one of its `mic` lines is outside it.
+A plan is refused for a microphone outside that limit only if one of its `mic` lines is outside it.
 
 **Clashes.**
 - In a plan that's called clean, none of the signals above is too near another microphone that can
-  be on with its sources.
-- Each clash that's found is one of those signals, made by different microphones of the plan. In
-  plain arithmetic, it's nearer to its victim than the clearance of its own kind.
-- The terms of a clash add up exactly to its stray frequency, its gap is the distance from there to
+  be on with its sources, and no microphone is in a band or too near one.
+- Each clash that's found is with one of the plan's bands, or is one of those signals, made by
+  different microphones of the plan. In plain arithmetic, it's nearer to its victim than the
+  clearance of its own kind, which for a band is the spacing.
+- The terms of a signal add up exactly to its stray frequency, its gap is the distance from there to
   the victim, and it blames just its sources and its victim.
+- A band that's too near a microphone is one clash, which blames that microphone alone. Its gap is
+  the distance to the band, and 0 inside.
 - The search finds every clash once, and a plan is clean exactly when it finds none. A + B and B + A
   aren't both counted, and two close carriers are one clash.
 - Transmitters that are never on together are never in one clash, and no others are let off.
@@ -102,6 +146,15 @@ A plan is refused for that limit only if one of its `mic` lines is outside it.
 - If a plan is accepted with its lines in two orders, both agree on whether it's clean, on every
   count and on the best removal.
 
+**Retuning.**
+- Each move is the one that the rule above calls for, ties included, and retuning stops only when no
+  microphone can move. Those said to have no room are just the ones that may move and still clash.
+- A move clears the clashes that its microphone was part of, keeps the rest and creates none.
+  Checking again finds as many fewer clashes as it says, which is at least one.
+- A move takes a microphone that may move to a frequency that it can tune to, and changes nothing
+  else. No microphone is dropped, and one that may not move ends where it began.
+- If a plan is accepted with its lines in two orders, both get the same moves.
+
 **Commands.**
 - The old check is asked once for each comparison, with that plan's frequencies and its spacing and
   pair clearances. The outcome is "wrongly called clean" exactly when it answered clean and the plan
@@ -112,6 +165,9 @@ A plan is refused for that limit only if one of its `mic` lines is outside it.
   plan, and gives 0 exactly when all of them are clean.
 - `compare` reads each file in turn, and what it reports under a file's name is the comparison of
   that file's plan. Its closing list has just the names that it reported as wrongly called clean.
+- `retune` ends with the report of the retuned plan, and gives 0 if that's clean, and otherwise 1.
+  It prints nothing on standard output if the plan can't be read or saved, and it writes no file
+  without `--save`.
 
 ## What's only tested
 - Reading the command line and the file, and splitting the file into lines, words and comments.
@@ -121,14 +177,24 @@ A plan is refused for that limit only if one of its `mic` lines is outside it.
   invisible characters are put at every place in another, which has to be refused or mean what it
   looks like.
 - Other spellings of an amount, such as 606.1 MHz, and that a part of a kilohertz is refused.
+- That an unknown name, a second tuning for a name or a label used twice is refused, and which line
+  a refusal names.
 - That microphones within the limit are accepted, and that a clearance needn't be within it.
 - The printed text, and that `main` passes on a command's exit code. All that `check` prints for a
-  generated plan is compared with a slow model's report. `compare`'s closing line is tried on
-  generated mixes of sample plans.
+  generated plan is compared with a slow model's report, and so are the lines that `retune` adds.
+  That covers the order of a microphone's bands and of those with no room. `compare`'s closing line
+  is tried on generated mixes of sample plans.
+- That `--save` keeps every other byte, never replaces a file, and leaves the whole plan or none
+  after a kill, a power cut or a failing disk. That `check` prints the same report for the saved
+  plan is tried on generated plans.
 - The old checker, its C glue, and the reason given for each of its misses. It runs in a sandbox,
   and has no say in the exact verdict.
-- Speed. Tours of 600 microphones whose acts share channels are run with a limit on processor time.
+- Speed. Tours of 600 microphones whose acts share channels are run with a limit on processor time,
+  and so is retuning 40 scattered microphones.
 
 ## What's checked at run time
 Overflow and indexes are guarded where the compiler hasn't ruled them out, so such a slip would stop
 the program and not give a wrong verdict.
+
+Before every save, the new text is read back. If it isn't the plan that `retune` is about to report,
+the program stops and writes nothing.
