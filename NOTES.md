@@ -1,10 +1,11 @@
 # Notes
 
 ## Open questions
-- When `--save` rewrites `606100   kHz`, should the spaces between the number and the unit shrink to
-  one? They're kept, giving `606.300   MHz`, since the rest is to be byte for byte.
-- Should `bass can't tune to ...` give the amount as typed? It gives it as reports do, so a typed
-  `608010 kHz` is shown as `608.010 MHz`.
+- What should happen when a spare can't go along? It may be locked or have no tuning, its tuning may
+  lack the new frequency, or it may clash there with something that the picked microphone is never
+  on with. Taking it would break rule 10, so it stays behind, and the pair is split. The picked
+  microphone moves as if it had no such spare, and no line says that one was left. Should `retune`
+  say so, look for a frequency that suits both, or leave both where they are?
 
 ## Rules that must always hold
 1. A plan is never called clean while a signal lands too near another microphone that can be on
@@ -24,6 +25,8 @@
     move to a frequency that it can tune to.
 11. `check` on the saved plan prints just the report that `retune` ended with.
 12. The order of a plan's lines never changes the moves.
+13. A spare that goes with a microphone lands on exactly that microphone's new frequency.
+14. A microphone goes with another only if one `never-together` line lists both by their own names.
 
 ## Other rules
 - A clearance is from 1 kHz to 3,000 GHz. One of 0 is refused, since it would pass a direct hit. A
@@ -56,7 +59,8 @@
 - A tuning's step is any amount that a clearance may be. The high end needn't be on a step, and
   then can't be tuned to.
 - A microphone that's off its tuning is reported with its own line, even if it's locked or
-  `--without` names it.
+  `--without` names it. `can't tune to` gives the amount in MHz, however it was typed.
+- `--save` keeps the spaces between a moved microphone's number and its unit.
 - A `#` begins a comment only at the start of a word.
 - A line ends at LF, CR LF or CR. A plan is refused if a `#` is followed on its line by a rarer
   line break (VT, FF, NEL, U+2028 or U+2029), since a comment could then hide a microphone.
