@@ -4,8 +4,8 @@ part proofs/room
 
 import ./clash { Clash, PairMix, TripleMix }
 import ./dial { Dial, is_no_worse }
-import ./frequency { Khz, MicKhz }
-import ./plan { Mic, Plan, Rules }
+import ./frequency { Khz, MicKhz, Range }
+import ./plan { Mic, Plan, Rules, Tuning }
 
 // Would there be this clash if the microphone were as it's given here, and the rest as in the plan?
 pub spec fn would_be_part_of(plan: Plan, moved: Mic, clash: Clash) -> Bool {
@@ -28,6 +28,23 @@ pub fn nearest_free(plan: Plan, mic: Mic) -> MicKhz? {
   }
 
   tuning = try plan.rules.tuning_of(mic)
+  clear_part_of(tuning, plan, mic).nearest_to(mic.khz)
+}
+
+pub fn has_room_at(plan: Plan, mic: Mic, khz: MicKhz) -> Bool {
+  claim result == is_free(plan, mic, khz)
+
+  tuning = plan.rules.tuning_of(mic) else return false
+  just_there = Tuning { range: Range { low: khz, high: khz }, step: 1 }
+  tuning.has(khz) and clear_part_of(just_there, plan, mic).nearest_to(khz) is not none
+}
+
+// Returns the frequencies of this tuning at which the microphone would be part of no clash.
+fn clear_part_of(tuning: Tuning, plan: Plan, mic: Mic) -> Dial {
+  claim every khz: MicKhz {
+    result.has(khz) == (tuning.has(khz) and is_in_no_clash(plan, Mic { ..mic, khz }))
+  }
+
   var dial = Dial(tuning)
   avoid_bands(edit dial, plan.rules)
 
@@ -40,11 +57,13 @@ pub fn nearest_free(plan: Plan, mic: Mic) -> MicKhz? {
     avoid_mixes(edit dial, plan.rules, a, others)
   }
 
-  prove every khz: MicKhz { dial.has(khz) == is_free(plan, mic, khz) } by {
+  prove every khz: MicKhz {
+    dial.has(khz) == (tuning.has(khz) and is_in_no_clash(plan, Mic { ..mic, khz }))
+  } by {
     clear_just_when_in_no_clash(plan, Mic { ..mic, khz }, others)
   }
 
-  dial.nearest_to(mic.khz)
+  dial
 }
 
 fn avoid_bands(edit dial: Dial, rules: Rules) {

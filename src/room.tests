@@ -1,6 +1,4 @@
-import ./frequency { Range }
 import ./model { Channel, Show, full_show }
-import ./plan { Tuning }
 import ./plan_file
 
 // Returns true if the pack can stay on this channel, when that's the only one that it can tune to.
@@ -24,6 +22,23 @@ test "a frequency is free just when the model has the microphone in no clash the
   for channel in 1..=60 {
     is_clear = not show.with_pack_on(0, channel).hits().any(hit => hit.blames(0))
     expect is_free_at(show, 0, channel) == is_clear
+  }
+}
+
+test "there's room at just the frequencies that are on the tuning and in none of the model's clashes" (
+  seed: u32,
+) {
+  full = full_show(seed)
+  show = Show { ..full, packs: full.packs[..4] }.with_pack_on(0, 10)
+  untuned = plan_file.parse(show.text())
+  tuning = "tuning m0 {10 * show.step} kHz to {50 * show.step} kHz step {2 * show.step} kHz"
+  plan = plan_file.parse("{show.text()}\n{tuning}")
+  mic = plan.mics.first_where(mic => mic.name == "m0") else panic("packs are named mN")
+  for channel in 1..=60 {
+    is_clear = not show.with_pack_on(0, channel).hits().any(hit => hit.blames(0))
+    is_on_tuning = 10 <= channel <= 50 and channel % 2 == 0
+    expect has_room_at(plan, mic, channel * show.step) == (is_clear and is_on_tuning)
+    expect not has_room_at(untuned, mic, channel * show.step)
   }
 }
 
