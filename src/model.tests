@@ -157,6 +157,11 @@ pub fn Show.are_on_together(self, packs: [Int]) -> Bool {
   })
 }
 
+// Does one line name both packs, and not just their acts?
+pub fn Show.lists_both(self, one: Int, other: Int) -> Bool {
+  @never_together().any(names => names.has(Name.pack(one)) and names.has(Name.pack(other)))
+}
+
 // A clash, with a factor for each pack in the show. Those that take no part have 0, as all do
 // in a clash with a block.
 pub data Hit { factors: List<Int>, victim: Int, block: Int = no_block }

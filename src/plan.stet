@@ -52,6 +52,11 @@ pub fn Rules.can_four_meet(self, a: Mic, b: Mic, c: Mic, d: Mic) -> Bool {
   @can_three_meet(a, b, c) and @can_meet(a, d) and @can_meet(b, d) and @can_meet(c, d)
 }
 
+// Being kept apart through a group doesn't make two microphones each other's spares.
+pub fn Rules.are_spares(self, a: Mic, b: Mic) -> Bool {
+  a.khz == b.khz and a.name != b.name and @keeps_apart(a.name, b.name)
+}
+
 // A microphone's own tuning outranks its group's.
 pub fn Rules.tuning_of(self, mic: Mic) -> Tuning? {
   if @tunings.get(mic.name) is some(own) { return own }

@@ -22,6 +22,15 @@ test "any others can be on at once" {
   expect not rules.can_meet(a, a)
 }
 
+test "spares are on exactly one frequency, and are kept apart by their own names" {
+  (a, b) = (mic("a", "support"), mic("b", "headliner"))
+  (one, other) = (each("a", "support"), each("b", "headliner"))
+  rules = keeping_apart(one, other)
+  expect rules.are_spares(a, b) == (one == "a" and other == "b")
+  expect rules.are_spares(b, a) == rules.are_spares(a, b)
+  expect not rules.are_spares(a, Mic { ..b, khz: b.khz + 1 })
+}
+
 test "a plan is in order of frequency and then name, and a microphone can be left out" {
   plan = Plan([mic("b"), mic("a"), Mic { name: "c", khz: 500_000 }], Rules { clearances })
   expect plan.mics.map(mic => mic.name) == ["c", "a", "b"]

@@ -59,7 +59,8 @@ pub fn summary(plan: Plan, verdict: Verdict) -> List<Text> {
 pub fn retuning_lines(retuning: Retuning) -> List<Text> {
   var lines = retuning.moves.map(move => {
     journey = "from {as_mhz(move.mic.khz)} to {as_mhz(move.to)} MHz"
-    "move {move.mic.name} {journey}, which clears {move.clears.with_commas()}"
+    company = if move.spare_of is some(picked) { " with {picked.name}" } else { "" }
+    "move {move.mic.name} {journey}{company}, which clears {move.clears.with_commas()}"
   })
 
   if not retuning.stuck.is_empty() { lines.push("No room for {retuning.stuck.join(", ")}.") }

@@ -1,4 +1,4 @@
-// Moves microphones out of their clashes, one at a time.
+// Moves microphones out of their clashes, one at a time, and takes their spares along.
 import ./clash { Clash }
 import ./dial { is_no_worse }
 import ./frequency { MicKhz }
@@ -6,8 +6,10 @@ import ./plan { Mic, Plan }
 import ./room { is_free }
 import ./verdict { Verdict, is_clash_of, times_blamed }
 
-// The microphone is as it was before the move.
-pub data Move { mic: Mic, to: MicKhz, clears: Int }
+// The microphones are as they were before they moved. One that was picked itself has no `spare_of`.
+pub data Move { mic: Mic, to: MicKhz, clears: Int, spare_of: Mic? = none }
+
+pub fn Move.picked(self) -> Mic { @spare_of else @mic }
 
 pub data Retuning {
   moves: List<Move>,
@@ -18,7 +20,7 @@ pub data Retuning {
   stages: ProofOnly<List<Stage>>,
 }
 
-pub data Stage { plan: Plan, verdict: Verdict }
+pub data Stage { plan: Plan, verdict: Verdict, last_move: Move? }
 
 pub spec fn Stage.has_its_verdict(self) -> Bool {
   every clash: Clash {
@@ -36,9 +38,45 @@ pub spec fn Stage.can_move(self, mic: Mic, khz: MicKhz) -> Bool {
   @is_waiting(mic) and is_free(@plan, mic, khz)
 }
 
+// Is this a spare of the microphone that was last picked, whose turn hasn't passed?
+pub spec fn Stage.is_due(self, mic: Mic) -> Bool {
+  @last_move is some(last)
+    and @plan.mics.has(mic)
+    and @plan.rules.are_spares(last.picked(), mic)
+    and (last.spare_of is none or last.mic.name < mic.name)
+}
+
+// A spare stays behind unless it may move, and the new frequency is free for it too.
+pub spec fn Stage.can_go_along(self, mic: Mic) -> Bool {
+  @is_due(mic)
+    and @plan.rules.may_move(mic)
+    and @last_move is some(last)
+    and is_free(@plan, mic, last.to)
+}
+
+pub spec fn Stage.has_no_spare_to_take(self) -> Bool {
+  every mic: Mic { not @can_go_along(mic) }
+}
+
+pub spec fn Stage.calls_for(self, move: Move) -> Bool {
+  if move.spare_of is none { @has_no_spare_to_take() and @picks(move) } else { @takes_along(move) }
+}
+
+// The move is made by the first by name of the spares that can go along.
+pub spec fn Stage.takes_along(self, move: Move) -> Bool {
+  @can_go_along(move.mic)
+    and move.clears == @blame(move.mic)
+    and @last_move is some(last)
+    and move.spare_of == last.picked()
+    and move.to == last.to
+    and every mic: Mic {
+      if @can_go_along(mic) { mic == move.mic or move.mic.name < mic.name }
+    }
+}
+
 // The move is made by the microphone with the most clashes, and then the first by name, of those
 // that can move. It goes to its nearest free frequency, and then the lower.
-pub spec fn Stage.calls_for(self, move: Move) -> Bool {
+pub spec fn Stage.picks(self, move: Move) -> Bool {
   @can_move(move.mic, move.to) and move.clears == @blame(move.mic) and every mic: Mic, khz: MicKhz {
     if @can_move(mic, khz) {
       if mic == move.mic {
@@ -51,7 +89,7 @@ pub spec fn Stage.calls_for(self, move: Move) -> Bool {
 }
 
 pub spec fn Stage.is_last(self) -> Bool {
-  every mic: Mic, khz: MicKhz { not @can_move(mic, khz) }
+  @has_no_spare_to_take() and every mic: Mic, khz: MicKhz { not @can_move(mic, khz) }
 }
 
 // The two plans differ only by this move.
@@ -66,13 +104,17 @@ pub spec fn Move.leads(self, before: Plan, after: Plan) -> Bool {
 pub spec fn follow(stages: [Stage], start: Plan, moves: [Move]) -> Bool {
   stages.size == moves.size + 1
     and identical(stages[0].plan, start)
+    and stages[0].last_move is none
     and (every stage in stages { stage.has_its_verdict() })
     and every i in 0..moves.size {
-      stages[i].calls_for(moves[i]) and moves[i].leads(stages[i].plan, stages[i + 1].plan)
+      stages[i].calls_for(moves[i])
+        and moves[i].leads(stages[i].plan, stages[i + 1].plan)
+        and stages[i + 1].last_move == moves[i]
     }
 }
 
-// A microphone that has moved is part of no clash from then on, so none moves twice.
+// A microphone that has moved is part of no clash from then on, so none is picked twice. It may
+// still move again as a spare.
 pub fn Retuning.of(start: Plan) -> Retuning {
   claim follow(result.stages, start, result.moves)
   claim result.stages.last() is some(last)
@@ -82,12 +124,12 @@ pub fn Retuning.of(start: Plan) -> Retuning {
       result.stuck.has(name) == last.plan.mics.any(mic => mic.name == name and last.is_waiting(mic))
     }
 
-  var stage = Stage.of(start), moves = List<Move>()
+  var stage = Stage.first(start), moves = List<Move>()
   spec var stages: List<Stage> = [stage]
   while stage.next_move() is some(move) {
     invariant follow(stages, start, moves) and identical(stages[moves.size], stage)
 
-    stage = Stage.of(move.apply(take stage.plan))
+    stage = stage.after(move)
     moves.push(move)
     spec stages = stages + [stage]
   }
@@ -103,10 +145,18 @@ fn Move.apply(self, take plan: Plan) -> Plan {
   plan.with_mic_at(@mic.name, @to)
 }
 
-fn Stage.of(take plan: Plan) -> Stage {
-  claim identical(result.plan, old plan) and result.has_its_verdict()
+fn Stage.first(take plan: Plan) -> Stage {
+  claim identical(result.plan, old plan) and result.has_its_verdict() and result.last_move is none
 
-  Stage { verdict: Verdict.of(plan), plan }
+  Stage { verdict: Verdict.of(plan), plan, last_move: none }
+}
+
+fn Stage.after(take self, move: Move) -> Stage {
+  proved require @calls_for(move)
+  claim move.leads(old @plan, result.plan) and result.has_its_verdict() and result.last_move == move
+
+  plan = move.apply(take @plan)
+  Stage { verdict: Verdict.of(plan), plan, last_move: move }
 }
 
 fn Stage.waiting(self) -> List<Mic> {
@@ -117,6 +167,33 @@ fn Stage.waiting(self) -> List<Mic> {
 
 fn Stage.next_move(self) -> Move? {
   claim if result is some(move) { @calls_for(move) } else { @is_last() }
+
+  @next_spare() else @next_pick()
+}
+
+fn Stage.next_spare(self) -> Move? {
+  claim if result is some(move) { @takes_along(move) } else { @has_no_spare_to_take() }
+
+  last = try @last_move
+  queue = @plan.mics
+    .filter(mic => @plan.rules.are_spares(last.picked(), mic))
+    .filter(mic => last.spare_of is none or last.mic.name < mic.name)
+    .sorted_by(mic => mic.name[..])
+  for mic in queue {
+    if @plan.rules.may_move(mic) and room.has_room_at(@plan, mic, last.to) {
+      return Move { mic, to: last.to, clears: @verdict.blame_of(mic.name), spare_of: last.picked() }
+    }
+  }
+
+  none
+}
+
+fn Stage.next_pick(self) -> Move? {
+  claim if result is some(move) {
+    move.spare_of is none and @picks(move)
+  } else {
+    every mic: Mic, khz: MicKhz { not @can_move(mic, khz) }
+  }
 
   queue = @waiting().sorted_by(mic => (-@verdict.blame_of(mic.name), mic.name[..]))
   for i, mic in queue {

@@ -42,7 +42,8 @@ test "each move clears what it says, creates nothing, and is one that the lines 
     before = show.hits()
     show = show.with_pack_on(pack, move.to / show.step)
     expect show.hits() == before.filter(hit => not hit.blames(pack))
-    expect move.clears > 0 and show.hits().size == before.size - move.clears
+    expect show.hits().size == before.size - move.clears
+    expect move.clears > 0 or move.spare_of is not none
   }
 }
 

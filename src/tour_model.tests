@@ -81,6 +81,18 @@ fn Tour.nearest_free(self, pack: Int) -> Int? {
   none
 }
 
+fn Tour.spares_of(self, pack: Int) -> List<Int> {
+  List.filled_by(@show.packs.size, other => other).filter(other => {
+    other != pack and @show.khz(other) == @show.khz(pack) and @show.lists_both(pack, other)
+  })
+}
+
+fn Tour.can_go_to(self, pack: Int, channel: Channel) -> Bool {
+  @channels_for(pack) is some(channels)
+    and channels.has(channel)
+    and clashes_of(@show.with_pack_on(pack, channel), pack) == 0
+}
+
 // Retunes the show, and returns the lines that should come before its report.
 pub fn Tour.retune(edit self) -> List<Text> {
   var lines = List<Text>()
@@ -90,7 +102,13 @@ pub fn Tour.retune(edit self) -> List<Text> {
     (fewer, pack, channel) = choices.min() else break
     journey = "from {mhz(@show.khz(pack))} to {mhz(channel * @show.step)} MHz"
     lines.push("move m{pack} {journey}, which clears {-fewer}")
+    spares = @spares_of(pack)
     @show = @show.with_pack_on(pack, channel)
+    for spare in spares {
+      if not @can_go_to(spare, channel) { continue }
+      lines.push("move m{spare} {journey} with m{pack}, which clears {clashes_of(@show, spare)}")
+      @show = @show.with_pack_on(spare, channel)
+    }
   }
 
   stuck = @waiting().map(pack => "m{pack}")
