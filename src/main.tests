@@ -4,7 +4,7 @@ import server/scenarios {
   write_file,
 }
 import ./model { PackNumber, Show, full_show, summary_lines }
-import ./tour_model { Tour, roomy_tour }
+import ./tour_model { Tour, roomy_tour, tour_with_spares }
 
 fn with_tool(scene: fn()) { scenarios.run(main, autostart: false, scene) }
 
@@ -489,7 +489,7 @@ test "retune prints the model's moves, and then what check prints for the saved 
   drawn: Show,
   seed: u32,
 ) with scenarios {
-  var tour = each(Tour.of(drawn, seed), roomy_tour(seed))
+  var tour = each(Tour.of(drawn, seed), roomy_tour(seed), tour_with_spares(seed))
   before = tour.lines().join("\n")
   moves = tour.retune().map(line => "{line}\n").join("")
   with_tool(() => {

@@ -2,7 +2,7 @@ import random
 import ./model { Show }
 import ./plan_file
 import ./report
-import ./tour_model { Tour, roomy_tour }
+import ./tour_model { Tour, roomy_tour, tour_with_spares }
 
 fn plan_of(lines: [Text]) -> Plan { plan_file.parse(lines.join("\n")) }
 
@@ -18,7 +18,7 @@ test "the moves, those left with no room and the new plan are the model's" (
   seed: u32,
 ) {
   set_time_limit(120s)
-  expect agrees_with_model(each(Tour.of(drawn, seed), roomy_tour(seed)))
+  expect agrees_with_model(each(Tour.of(drawn, seed), roomy_tour(seed), tour_with_spares(seed)))
 }
 
 test "the same goes for 300 roomy tours, which have several moves, and some no room" {
@@ -31,8 +31,37 @@ test "the same goes for 300 roomy tours, which have several moves, and some no r
   expect retunings.any(retuning => retuning.moves.size >= 1 and retuning.stuck.size >= 1)
 }
 
+test "and for 300 tours with spares, of which some go, some clear nothing and some stay" {
+  set_time_limit(120s)
+  tours = List.filled_by(300, seed => tour_with_spares(u32(seed)))
+  for tour in tours { expect agrees_with_model(tour) }
+
+  plans = tours.map(tour => plan_of(tour.lines()))
+  taken = plans.map(plan => Retuning.of(plan).moves.filter(move => move.spare_of is not none))
+  expect taken.any(moves => moves.size >= 2)
+  expect taken.any(moves => moves.any(move => move.clears == 0))
+  expect plans.any(plan => splits_a_pair(plan))
+}
+
+fn splits_a_pair(plan: Plan) -> Bool {
+  end = Retuning.of(plan).plan
+  plan.mics.any(a => plan.mics.any(b => {
+    plan.rules.are_spares(a, b) and end.mics.has(a) != end.mics.has(b)
+  }))
+}
+
+test "a pair is never split if the plan treats its two packs alike" (seed: u32) {
+  show = roomy_tour(seed).show
+  twin = "mic twin {show.khz(0)} kHz\nmic main {show.khz(0)} kHz\nnever-together main twin"
+  range = "{show.step} kHz to {60 * show.step} kHz step {show.step} kHz"
+  others = Tour.of(Show { ..show, packs: show.packs[..3] }, seed).lines()
+  end = Retuning.of(plan_of(others + [twin, "tuning main {range}", "tuning twin {range}"])).plan
+  expect end.mics.filter(mic => mic.name is "main" | "twin") is [one, other]
+    and one.khz == other.khz
+}
+
 test "each move clears what it says, creates nothing, and is one that the lines allow" (seed: u32) {
-  tour = roomy_tour(seed)
+  tour = each(roomy_tour(seed), tour_with_spares(seed))
   var show = tour.show
   for move in Retuning.of(plan_of(tour.lines())).moves {
     pack = move.mic.name[1..].to_int() else panic("packs are named mN")
@@ -48,7 +77,7 @@ test "each move clears what it says, creates nothing, and is one that the lines 
 }
 
 test "shuffling a plan's lines never changes the moves" (drawn: Show, seed: u32) {
-  tour = each(Tour.of(drawn, seed), roomy_tour(seed))
+  tour = each(Tour.of(drawn, seed), roomy_tour(seed), tour_with_spares(seed))
   var lines = tour.lines(), rng = random.new(seed)
   rng.shuffle(edit lines)
   (shuffled, retuning) = (Retuning.of(plan_of(lines)), Retuning.of(plan_of(tour.lines())))

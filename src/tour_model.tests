@@ -45,6 +45,21 @@ pub fn roomy_tour(seed: u32) -> Tour {
   Tour.of(Show { ..show, packs: show.packs[..5], apart }, seed)
 }
 
+// Packs seldom share a channel by chance, so this puts three on one, and lists some of them by
+// name.
+pub fn tour_with_spares(seed: u32) -> Tour {
+  var show = roomy_tour(seed).show, rng = random.new(seed), names = List<Name>()
+  var packs: List<Int> = [0, 1, 2, 3, 4]
+  rng.shuffle(edit packs)
+  for pack in packs[..3] {
+    show = show.with_pack_on(pack, show.packs[packs[0]].channel)
+    names.push(Name.pack(pack))
+  }
+
+  lines: List<List<Name>> = if rng.below(2) == 0 { [names] } else { [names[..2], names[1..]] }
+  Tour.of(Show { ..show, apart: lines + show.apart.first_items(2) }, seed)
+}
+
 pub fn Tour.lines(self) -> List<Text> {
   step = @show.step
   tunings = @reaches.map((name, reach) => {

@@ -26,6 +26,13 @@ scattered() {
   }'
 }
 
+# Gives each microphone of the plan on standard input a spare, with the same group and tuning.
+with_spares() {
+  awk '{ print }
+    $1 == "mic" { print "never-together", $2, $2 "-spare" }
+    $1 == "mic" || $1 == "tuning" { $2 = $2 "-spare"; print }'
+}
+
 count_clashes() { grep -c needs "$1" || true; }
 
 # Retunes a plan, which has to take at least $1 moves, and checks the moves and the saved plan.
@@ -61,3 +68,9 @@ retune 0
 
 scattered 25 20 > old.plan
 retune 20
+
+# Each microphone that's picked takes its spare, so no pair is split.
+scattered 25 0 | grep -v never-together | with_spares > old.plan
+retune 20
+[ $((2 * $(grep -c '^move .* with ' retuned))) = "$moves" ]
+[ -z "$(awk '$1 == "mic" { sub(/-spare/, ""); print }' new.plan | sort | uniq -u)" ]
