@@ -152,11 +152,14 @@ fn Stage.first(take plan: Plan) -> Stage {
 }
 
 fn Stage.after(take self, move: Move) -> Stage {
-  proved require @calls_for(move)
+  proved require @has_its_verdict(), @calls_for(move)
   claim move.leads(old @plan, result.plan) and result.has_its_verdict() and result.last_move == move
 
   plan = move.apply(take @plan)
-  Stage { verdict: Verdict.of(plan), plan, last_move: move }
+
+  // No move creates a clash, so one that clears none needs no new check.
+  verdict = if move.clears == 0 { take @verdict } else { Verdict.of(plan) }
+  Stage { plan, verdict, last_move: move }
 }
 
 fn Stage.waiting(self) -> List<Mic> {

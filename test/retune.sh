@@ -74,3 +74,26 @@ scattered 25 0 | grep -v never-together | with_spares > old.plan
 retune 20
 [ $((2 * $(grep -c '^move .* with ' retuned))) = "$moves" ]
 [ -z "$(awk '$1 == "mic" { sub(/-spare/, ""); print }' new.plan | sort | uniq -u)" ]
+
+# Sixty acts share ten channels, whose microphones are also listed by name. Only one act has any
+# clashes, so nearly every move is a spare's that clears none, and mustn't cost a whole check.
+awk 'BEGIN {
+  print "clearance spacing 300 kHz\nclearance pair 25 kHz\nclearance triple 25 kHz"
+  split("0 1 6 10 23 26 34 41 53 55", offsets)
+  for (channel = 1; channel <= 10; channel++) {
+    khz = 470000 + 1000 * offsets[channel]
+    if (channel <= 3) print "mic guest" channel, khz + 100, "kHz act0"
+    names = ""
+    for (act = 0; act < 60; act++) {
+      print "mic a" act "m" channel, khz, "kHz act" act
+      names = names " a" act "m" channel
+    }
+    print "never-together" names
+  }
+  for (act = 0; act < 60; act++) {
+    print "tuning act" act, "470 MHz to 595 MHz step 25 kHz"
+    acts = acts " act" act
+  }
+  print "never-together" acts
+}' > old.plan
+retune 180
