@@ -182,7 +182,10 @@ fn Stage.next_spare(self) -> Move? {
     .filter(mic => @plan.rules.are_spares(last.picked(), mic))
     .filter(mic => last.spare_of is none or last.mic.name < mic.name)
     .sorted_by(mic => mic.name[..])
-  for mic in queue {
+  prove every mic: Mic { queue.has(mic) == @is_due(mic) }
+  for i, mic in queue {
+    invariant every tried in queue[..i] { not @can_go_along(tried) }
+
     if @plan.rules.may_move(mic) and room.has_room_at(@plan, mic, last.to) {
       return Move { mic, to: last.to, clears: @verdict.blame_of(mic.name), spare_of: last.picked() }
     }

@@ -12,7 +12,7 @@ pub proof fn a_move_clears_what_it_says_and_creates_none(start: Plan, index: Int
     is_clash_of(after, clash) == (is_clash_of(before, clash) and not blames(clash, move.mic.name))
   }
 
-  claim move.clears > 0
+  claim move.clears > 0 or move.spare_of is not none
   claim Verdict.of(before).clash_count - Verdict.of(after).clash_count == move.clears
 
   prove every clash: Clash {
@@ -79,6 +79,16 @@ pub proof fn the_lines_say_who_may_move_and_where(lines: [List<Str>], mic: Mic, 
     (plan.rules.tuning_of(mic) == tuning) == is_listed_tuning(lines, mic, tuning)
       and plan.rules.may_move(mic)
         == (plan.rules.tuning_of(mic) is not none and not is_listed_as_locked(lines, mic))
+  }
+}
+
+spec fn are_listed_by_name(lines: [List<Str>], a: Mic, b: Mic) -> Bool {
+  lines.any(words => plan_format.keeps_apart(words, a.name, b.name))
+}
+
+pub proof fn the_lines_say_who_is_a_spare(lines: [List<Str>], a: Mic, b: Mic) {
+  claim if from_words(lines) returns plan {
+    plan.rules.are_spares(a, b) == (a.khz == b.khz and are_listed_by_name(lines, a, b))
   }
 }
 
@@ -164,12 +174,14 @@ proof fn was_there_at_the_start(
   }
 }
 
-// The plans differ only in how they were written down, tunings and locks included.
+// The plans differ only in how they were written down, tunings, locks and spares included.
 spec fn retune_alike(one: Plan, other: Plan) -> Bool {
-  are_alike(one, other) and every mic: Mic {
-    one.rules.tuning_of(mic) == other.rules.tuning_of(mic)
-      and one.rules.may_move(mic) == other.rules.may_move(mic)
-  }
+  are_alike(one, other)
+    and (every a: Mic, b: Mic { one.rules.are_spares(a, b) == other.rules.are_spares(a, b) })
+    and every mic: Mic {
+      one.rules.tuning_of(mic) == other.rules.tuning_of(mic)
+        and one.rules.may_move(mic) == other.rules.may_move(mic)
+    }
 }
 
 proof fn alike_stages_have_the_same_blame(one: Stage, other: Stage) {
@@ -195,16 +207,21 @@ proof fn alike_plans_have_the_same_room(one: Plan, other: Plan, mic: Mic, khz: M
 
 proof fn alike_stages_have_the_same_choices(one: Stage, other: Stage, move: Move) {
   require retune_alike(one.plan, other.plan), one.has_its_verdict(), other.has_its_verdict()
+  require one.last_move == other.last_move
   claim one.can_move(move.mic, move.to) == other.can_move(move.mic, move.to)
+  claim one.can_go_along(move.mic) == other.can_go_along(move.mic)
   claim one.blame(move.mic) == other.blame(move.mic)
 
   alike_stages_have_the_same_blame(one, other)
   alike_plans_have_the_same_room(one.plan, other.plan, move.mic, move.to)
+  if one.last_move is some(last) {
+    alike_plans_have_the_same_room(one.plan, other.plan, move.mic, last.to)
+  }
 }
 
 proof fn alike_stages_call_for_one_move(one: Stage, other: Stage, move: Move, other_move: Move) {
   require retune_alike(one.plan, other.plan), one.has_its_verdict(), other.has_its_verdict()
-  require one.calls_for(move), other.calls_for(other_move)
+  require one.last_move == other.last_move, one.calls_for(move), other.calls_for(other_move)
   claim move == other_move
 
   alike_stages_have_the_same_choices(one, other, move)
@@ -215,6 +232,7 @@ proof fn alike_so_far(one: Retuning, start: Plan, other: Retuning, other_start: 
   require follow(one.stages, start, one.moves), follow(other.stages, other_start, other.moves)
   require retune_alike(start, other_start), 0 <= index <= min(one.moves.size, other.moves.size)
   claim retune_alike(one.stages[index].plan, other.stages[index].plan)
+  claim one.stages[index].last_move == other.stages[index].last_move
   claim one.moves[..index] == other.moves[..index]
 
   if index > 0 {
@@ -259,6 +277,11 @@ pub proof fn the_order_of_lines_never_changes_the_moves(lines: [List<Str>], shuf
     permutation_has_same_items(lines, shuffled)
     prove every name: Text { one.rules.tunings.get(name) == other.rules.tunings.get(name) }
     prove every name: Text { one.rules.locked.has(name) == other.rules.locked.has(name) }
+    prove every a: Mic, b: Mic { one.rules.are_spares(a, b) == other.rules.are_spares(a, b) } by {
+      the_lines_say_who_is_a_spare(lines, a, b)
+      the_lines_say_who_is_a_spare(shuffled, a, b)
+    }
+
     alike_plans_have_the_same_moves(one, other)
   }
 }
