@@ -1,5 +1,5 @@
 // The rules in NOTES.md, as claims about the functions that the commands call.
-part retuning_guarantees
+part retuning_guarantees, spare_guarantees
 
 import ./clash { Clash, Kind, Signal, Term }
 import ./frequency { MicKhz }

@@ -1,0 +1,149 @@
+// The rules in NOTES.md that are about spares.
+part of guarantees
+
+// Is the move at `index` in the unbroken run of spares that follows the move at `pick`?
+spec fn goes_with(moves: [Move], index: Int, pick: Int) -> Bool {
+  0 <= pick <= index < moves.size and moves[pick].spare_of is none and every i in pick + 1..=index {
+    moves[i].spare_of == moves[pick].mic and moves[i].to == moves[pick].to
+  }
+}
+
+// The last move up to this one whose microphone was picked.
+spec fn pick_behind(moves: [Move], index: Int) -> Int {
+  if 0 < index < moves.size and moves[index].spare_of is not none {
+    pick_behind(moves, index - 1)
+  } else {
+    index
+  }
+}
+
+pub proof fn a_spare_lands_with_the_microphone_that_it_was_beside(start: Plan, index: Int) {
+  require 0 <= index < Retuning.of(start).moves.size
+  require Retuning.of(start).moves[index].spare_of is not none
+
+  spec retuning = Retuning.of(start)
+  spec pick = pick_behind(retuning.moves, index)
+  claim goes_with(retuning.moves, index, pick)
+
+  spec spare = retuning.moves[index].mic
+  spec picked = retuning.moves[pick].mic
+  spec khz = retuning.moves[pick].to
+  spec before = retuning.stages[pick].plan
+  spec after = retuning.stages[index + 1].plan
+  claim before.mics.has(picked) and before.mics.has(spare) and start.rules.are_spares(picked, spare)
+  claim after.mics.has(Mic { ..picked, khz }) and after.mics.has(Mic { ..spare, khz })
+
+  since_the_pick(retuning.stages, start, retuning.moves, index)
+  since_the_pick(retuning.stages, start, retuning.moves, index - 1)
+  the_rules_never_change(retuning.stages, start, retuning.moves, index)
+}
+
+proof fn since_the_pick(stages: [Stage], start: Plan, moves: [Move], index: Int) {
+  require follow(stages, start, moves), 0 <= index < moves.size
+
+  spec pick = pick_behind(moves, index)
+  spec move = moves[index]
+  claim goes_with(moves, index, pick)
+  claim moves[pick].mic == move.picked() and moves[pick].to == move.to
+  claim stages[index + 1].plan.mics.has(Mic { ..move.picked(), khz: move.to })
+  claim every mic in stages[index + 1].plan.mics {
+    mic.khz == move.to or stages[pick].plan.mics.has(mic)
+  }
+
+  claim move.to != move.picked().khz
+
+  if move.spare_of is none {
+    a_pick_goes_somewhere_else(stages[index], move)
+  } else {
+    since_the_pick(stages, start, moves, index - 1)
+  }
+}
+
+proof fn a_pick_goes_somewhere_else(stage: Stage, move: Move) {
+  require stage.has_its_verdict(), stage.can_move(move.mic, move.to)
+  claim move.to != move.mic.khz
+
+  if stage.verdict.clashes.first_where(clash => blames(clash, move.mic.name)) is some(clash) {
+    prove is_clash_of(stage.plan, clash)
+    prove would_be_part_of(stage.plan, move.mic, clash)
+  }
+}
+
+// Each move is then picked by the rule for one microphone, and retuning stops when there's no pick.
+pub proof fn nothing_goes_along_unless_listed_by_name(lines: [List<Str>], plan: Plan, index: Int) {
+  require from_words(lines) returns read and identical(read, plan)
+  require every a in plan.mics, b in plan.mics { not are_listed_by_name(lines, a, b) }
+  require 0 <= index < Retuning.of(plan).moves.size
+
+  spec retuning = Retuning.of(plan)
+  spec move = retuning.moves[index]
+  claim move.spare_of is none and retuning.stages[index].picks(move)
+
+  if move.spare_of is some(picked) {
+    a_spare_lands_with_the_microphone_that_it_was_beside(plan, index)
+    the_rules_never_change(
+      retuning.stages,
+      plan,
+      retuning.moves,
+      pick_behind(retuning.moves, index),
+    )
+    the_lines_say_who_is_a_spare(lines, picked, move.mic)
+  }
+}
+
+// This says what would hurt on stage, whatever order the spares were tried in. When the next
+// microphone is picked, or retuning ends, no spare is still behind that could have joined its own.
+pub proof fn no_spare_is_left_that_could_go(start: Plan, index: Int, spare: Mic) {
+  require 0 <= index < Retuning.of(start).moves.size
+  require Retuning.of(start).moves.get(index + 1)?.spare_of is none
+
+  spec retuning = Retuning.of(start)
+  spec move = retuning.moves[index]
+  spec after = retuning.stages[index + 1].plan
+  claim if after.mics.has(spare) and start.rules.are_spares(move.picked(), spare) {
+    not (start.rules.may_move(spare) and is_free(after, spare, move.to))
+  }
+
+  the_rules_never_change(retuning.stages, start, retuning.moves, index + 1)
+  passed_over_for_good(retuning.stages, start, retuning.moves, index, spare)
+  prove not retuning.stages[index + 1].can_go_along(spare)
+}
+
+spec fn could_join(plan: Plan, spare: Mic, move: Move) -> Bool {
+  plan.mics.has(spare)
+    and plan.rules.are_spares(move.picked(), spare)
+    and plan.rules.may_move(spare)
+    and is_free(plan, spare, move.to)
+}
+
+proof fn passed_over_for_good(stages: [Stage], start: Plan, moves: [Move], index: Int, spare: Mic) {
+  require follow(stages, start, moves), 0 <= index < moves.size
+  claim if could_join(stages[index + 1].plan, spare, moves[index]) {
+    stages[index + 1].can_go_along(spare)
+  }
+
+  spec move = moves[index]
+  if move.spare_of is not none and could_join(stages[index + 1].plan, spare, move) {
+    since_the_pick(stages, start, moves, index)
+    passed_over_for_good(stages, start, moves, index - 1, spare)
+    a_move_makes_no_room_where_it_lands(stages[index].plan, move, stages[index + 1].plan, spare)
+    prove stages[index].can_go_along(spare)
+  }
+}
+
+proof fn a_move_makes_no_room_where_it_lands(before: Plan, move: Move, after: Plan, spare: Mic) {
+  require before.mics.has(move.mic), move.leads(before, after)
+  require spare.name != move.mic.name, is_free(after, spare, move.to)
+  claim is_free(before, spare, move.to)
+
+  // They'd be on one frequency, so they can't meet, and no clash had both of them in it.
+  spec moved = Mic { ..move.mic, khz: move.to }
+  spec joined = Mic { ..spare, khz: move.to }
+  prove after.mics.has(moved)
+  prove not would_be_part_of(after, joined, Clash { signal: :carrier(moved), victim: joined })
+  prove not would_be_part_of(after, joined, Clash { signal: :carrier(joined), victim: moved })
+  prove not before.rules.can_meet(joined, move.mic)
+  prove every clash: Clash { not would_be_part_of(before, joined, clash) } by {
+    prove not would_be_part_of(after, joined, clash)
+  }
+}
