@@ -214,9 +214,6 @@ proof fn alike_stages_have_the_same_choices(one: Stage, other: Stage, move: Move
 
   alike_stages_have_the_same_blame(one, other)
   alike_plans_have_the_same_room(one.plan, other.plan, move.mic, move.to)
-  if one.last_move is some(last) {
-    alike_plans_have_the_same_room(one.plan, other.plan, move.mic, last.to)
-  }
 }
 
 proof fn alike_stages_call_for_one_move(one: Stage, other: Stage, move: Move, other_move: Move) {
@@ -276,7 +273,6 @@ pub proof fn the_order_of_lines_never_changes_the_moves(lines: [List<Str>], shuf
     shuffled_lines_make_alike_plans(lines, shuffled)
     permutation_has_same_items(lines, shuffled)
     prove every name: Text { one.rules.tunings.get(name) == other.rules.tunings.get(name) }
-    prove every name: Text { one.rules.locked.has(name) == other.rules.locked.has(name) }
     prove every a: Mic, b: Mic { one.rules.are_spares(a, b) == other.rules.are_spares(a, b) } by {
       the_lines_say_who_is_a_spare(lines, a, b)
       the_lines_say_who_is_a_spare(shuffled, a, b)

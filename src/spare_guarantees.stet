@@ -106,7 +106,6 @@ pub proof fn no_spare_is_left_that_could_go(start: Plan, index: Int, spare: Mic)
 
   the_rules_never_change(retuning.stages, start, retuning.moves, index + 1)
   passed_over_for_good(retuning.stages, start, retuning.moves, index, spare)
-  prove not retuning.stages[index + 1].can_go_along(spare)
 }
 
 spec fn could_join(plan: Plan, spare: Mic, move: Move) -> Bool {
