@@ -38,7 +38,7 @@ plan. Output that can't be written gives 101, or 141 for a closed pipe.
 Checking 200 scattered microphones that are all on together takes about a second, and 600 about 40.
 A plan with more clashes takes longer. 600 that take turns in acts of ten take under a second.
 Retuning 40 scattered microphones with 5,000 frequencies each takes under two seconds, and 200 that
-have no room about 50. The whole plan is checked again after each move.
+have no room about 50. The whole plan is checked again after each move that clears a clash.
 
 ## A plan
 
@@ -93,9 +93,10 @@ free for it if it can tune there and would be part of no clash, as source or vic
 where they now are.
 
 Of the microphones that may move, are part of a clash and have a free frequency, the one that's part
-of the most clashes moves, the first by name on a tie. It goes to its nearest free frequency, the
-lower on a tie. This repeats until none can move. `retune` prints the moves, then `No room for` any
-that may move and are still part of a clash, and then all that `check` would print for the new plan.
+of the most clashes is picked, the first by name on a tie. It goes to its nearest free frequency, the
+lower on a tie, and its spares follow. This repeats until none can move. `retune` prints the moves,
+then `No room for` any that may move and are still part of a clash, and then all that `check` would
+print for the new plan.
 
 Retuning can miss a clean plan, or one with fewer moves. It moves one microphone at a time, never
 undoes a move, and never moves one that's in no clash to make room for another.
@@ -104,10 +105,31 @@ undoes a move, and never moves one that's in no clash to make room for another.
 moved microphone's number and unit. If FILE already exists or can't be written, `retune` reports its
 name, changes no file and prints nothing on standard output. Without `--save` it writes no file.
 
+### Spares
+Two microphones are each other's spares while they're on exactly the same frequency, if one
+`never-together` line lists both by their own names. Being kept apart through a group doesn't count,
+so acts that only share a channel are retuned separately.
+
+When a microphone is picked, the spares that it had just before go to its new frequency, in order of
+name, before the next is picked. Their own spares don't follow in turn.
+
+    move lead from 606.000 to 606.500 MHz, which clears 1
+    move spare from 606.000 to 606.500 MHz with lead, which clears 1
+
+A spare's count is the clashes that it was part of just before it went, and it goes even if that's
+0. So a microphone that has moved onto another's frequency can move again, as its spare.
+
+**A spare stays behind unless it may move and the new frequency is free for it too,** since no move
+may break a lock, leave a tuning or create a clash. The picked microphone goes all the same, and no
+line says that the pair was split. The spare can still be picked later, like any other microphone.
+To keep a pair together, give both the same tuning, lock both or neither, and keep them apart from
+the same microphones.
+
 ## What's proved
 The proofs start from the words on each line of a plan, and stop at the values that get printed.
-They say nothing of a run that panics or runs out of memory. Most are stated in src/guarantees.stet
-and src/retuning_guarantees.stet, and src/plan_format.stet says what a line means.
+They say nothing of a run that panics or runs out of memory. Most are stated in src/guarantees.stet,
+src/retuning_guarantees.stet and src/spare_guarantees.stet, and src/plan_format.stet says what a
+line means.
 
 **Reading.** If a plan is accepted:
 - It has just the microphones, groups, clearances, bands, tunings and locks that its lines give, no
@@ -117,6 +139,8 @@ and src/retuning_guarantees.stet, and src/plan_format.stet says what a line mean
 - The ends of each tuning and band are in order, and from 25 to 7000 MHz.
 - Two microphones are kept apart exactly when one `never-together` line has two different names, one
   for each of them. That may be the microphone's own name or its group's.
+- Two microphones are each other's spares exactly when they're on one frequency, and one
+  `never-together` line has both of their own names.
 - Any frequency that's spelled like 606125 kHz or 606.125 MHz is read exactly.
 - Each of its microphones is from 25 to 7000 MHz. Changing kHz to MHz, or MHz to kHz, on any one of
   them gets the plan refused, however the number is spelled.
@@ -150,9 +174,16 @@ A plan is refused for a microphone outside that limit only if one of its `mic` l
 - Each move is the one that the rule above calls for, ties included, and retuning stops only when no
   microphone can move. Those said to have no room are just the ones that may move and still clash.
 - A move clears the clashes that its microphone was part of, keeps the rest and creates none.
-  Checking again finds as many fewer clashes as it says, which is at least one.
+  Checking again finds as many fewer clashes as it says, which is at least one unless it went as a
+  spare.
 - A move takes a microphone that may move to a frequency that it can tune to, and changes nothing
   else. No microphone is dropped, and one that may not move ends where it began.
+- A microphone that goes with another was its spare just before that one was picked, and lands on
+  exactly its new frequency. Only its other spares move in between.
+- When the next microphone is picked, or retuning ends, no spare has been left behind that may move
+  and for which the new frequency is free.
+- If no `never-together` line lists two microphones by their own names, none goes with another, and
+  every move is picked by the rule for one microphone.
 - If a plan is accepted with its lines in two orders, both get the same moves.
 
 **Commands.**
@@ -184,13 +215,15 @@ A plan is refused for a microphone outside that limit only if one of its `mic` l
   generated plan is compared with a slow model's report, and so are the lines that `retune` adds.
   That covers the order of a microphone's bands and of those with no room. `compare`'s closing line
   is tried on generated mixes of sample plans.
+- That two spares are never split if the plan treats them alike.
 - That `--save` keeps every other byte, never replaces a file, and leaves the whole plan or none
   after a kill, a power cut or a failing disk. That `check` prints the same report for the saved
   plan is tried on generated plans.
 - The old checker, its C glue, and the reason given for each of its misses. It runs in a sandbox,
   and has no say in the exact verdict.
 - Speed. Tours of 600 microphones whose acts share channels are run with a limit on processor time,
-  and so is retuning 40 scattered microphones.
+  and so is retuning 40 scattered microphones, with and without spares, and a tour of 600 in which
+  each has 59 spares.
 
 ## What's checked at run time
 Overflow and indexes are guarded where the compiler hasn't ruled them out, so such a slip would stop
