@@ -93,10 +93,10 @@ free for it if it can tune there and would be part of no clash, as source or vic
 where they now are.
 
 Of the microphones that may move, are part of a clash and have a free frequency, the one that's part
-of the most clashes is picked, the first by name on a tie. It goes to its nearest free frequency, the
-lower on a tie, and its spares follow. This repeats until none can move. `retune` prints the moves,
-then `No room for` any that may move and are still part of a clash, and then all that `check` would
-print for the new plan.
+of the most clashes is picked, the first by name on a tie. It goes to its nearest free frequency,
+the lower on a tie, and its spares follow. This repeats until none can move. `retune` prints the
+moves, then `No room for` any that may move and are still part of a clash, and then all that `check`
+would print for the new plan.
 
 Retuning can miss a clean plan, or one with fewer moves. It moves one microphone at a time, never
 undoes a move, and never moves one that's in no clash to make room for another.
