@@ -38,7 +38,8 @@ plan. Output that can't be written gives 101, or 141 for a closed pipe.
 Checking 200 scattered microphones that are all on together takes about a second, and 600 about 40.
 A plan with more clashes takes longer. 600 that take turns in acts of ten take under a second.
 Retuning 40 scattered microphones with 5,000 frequencies each takes under two seconds, and 200 that
-have no room about 50. The whole plan is checked again after each move that clears a clash.
+have no room about 50. The whole plan is checked again after each move that clears a clash, so
+retuning 600 in acts of ten can take two minutes.
 
 ## A plan
 
@@ -122,14 +123,14 @@ A spare's count is the clashes that it was part of just before it went, and it g
 **A spare stays behind unless it may move and the new frequency is free for it too,** since no move
 may break a lock, leave a tuning or create a clash. The picked microphone goes all the same, and no
 line says that the pair was split. The spare can still be picked later, like any other microphone.
-To keep a pair together, give both the same tuning, lock both or neither, and keep them apart from
-the same microphones.
+To keep a pair together, give both the same group and tuning, lock both or neither, and name both on
+every `never-together` line that names either. Otherwise a third microphone can take just one along.
 
 ## What's proved
 The proofs start from the words on each line of a plan, and stop at the values that get printed.
-They say nothing of a run that panics or runs out of memory. Most are stated in src/guarantees.stet,
-src/retuning_guarantees.stet and src/spare_guarantees.stet, and src/plan_format.stet says what a
-line means.
+They say nothing of how long a run takes, or of one that panics or runs out of memory. Most are
+stated in src/guarantees.stet, src/retuning_guarantees.stet and src/spare_guarantees.stet, and
+src/plan_format.stet says what a line means.
 
 **Reading.** If a plan is accepted:
 - It has just the microphones, groups, clearances, bands, tunings and locks that its lines give, no
@@ -148,42 +149,44 @@ line means.
 A plan is refused for a microphone outside that limit only if one of its `mic` lines is outside it.
 
 **Clashes.**
-- In a plan that's called clean, none of the signals above is too near another microphone that can
-  be on with its sources, and no microphone is in a band or too near one.
-- Each clash that's found is with one of the plan's bands, or is one of those signals, made by
-  different microphones of the plan. In plain arithmetic, it's nearer to its victim than the
-  clearance of its own kind, which for a band is the spacing.
-- The terms of a signal add up exactly to its stray frequency, its gap is the distance from there to
-  the victim, and it blames just its sources and its victim.
+- In a plan that's called clean, no signal in the table above is too near another microphone that
+  can be on with its sources, and no microphone is in a band or too near one.
+- Each clash that's found is real. It's with one of the plan's bands, or with one of those signals,
+  made by different microphones of the plan. It's nearer to its victim, the microphone that it lands
+  on, than the clearance for its kind, which for a band is the spacing.
+- A clash's arithmetic adds up exactly to its stray frequency, and its gap is the distance from
+  there to the victim. It blames just its sources and its victim.
 - A band that's too near a microphone is one clash, which blames that microphone alone. Its gap is
   the distance to the band, and 0 inside.
-- The search finds every clash once, and a plan is clean exactly when it finds none. A + B and B + A
-  aren't both counted, and two close carriers are one clash.
-- Transmitters that are never on together are never in one clash, and no others are let off.
+- A plan is clean exactly when no clash is found, and none is found twice. A + B and B + A aren't
+  both counted, and two microphones that are too close are one clash.
+- Transmitters that are never on together are never in one clash. All others count as on together.
+
+In a plan that isn't clean, every clash is found, as src/clash.stet defines a clash. The counts,
+removals and moves below rely on that definition. That it leaves out no stray in such a plan is only
+tested.
 
 **Counts and removals.**
-- The total and the count of each kind are those of the plan's clashes. A kind's example is one of
-  its closest clashes.
+- The total number of clashes is right, and so is the number of each kind. The example that
+  `compare` gives of a kind is a clash of that kind with the smallest gap.
 - Removing a microphone clears the clashes that it's part of, keeps the rest and creates none.
-- A best removal is named exactly when the plan isn't clean. Checking again without any one of its
-  microphones finds as many fewer clashes as it says, and removing any other clears fewer.
+- A best removal is named exactly when the plan isn't clean. Removing any one of the microphones
+  that it names clears just as many clashes as it says, and removing any other clears fewer.
 - If a plan is accepted with its lines in two orders, both agree on whether it's clean, on every
   count and on the best removal.
 
 **Retuning.**
-- Each move is the one that the rule above calls for, ties included, and retuning stops only when no
-  microphone can move. Those said to have no room are just the ones that may move and still clash.
-- A move clears the clashes that its microphone was part of, keeps the rest and creates none.
-  Checking again finds as many fewer clashes as it says, which is at least one unless it went as a
-  spare.
-- A move takes a microphone that may move to a frequency that it can tune to, and changes nothing
-  else. No microphone is dropped, and one that may not move ends where it began.
-- A microphone that goes with another was its spare just before that one was picked, and lands on
-  exactly its new frequency. Only its other spares move in between.
-- When the next microphone is picked, or retuning ends, no spare has been left behind that may move
-  and for which the new frequency is free.
-- If no `never-together` line lists two microphones by their own names, none goes with another, and
-  every move is picked by the rule for one microphone.
+- Each move follows the rules under Retuning above, ties included, and retuning stops only when they
+  allow no more. Those said to have no room are just the ones that may move and still clash.
+- A move clears the clashes that its microphone was part of, keeps the rest and creates none. It
+  clears just as many as it says, which is at least one unless the microphone went as a spare.
+- A move changes one microphone's frequency and nothing else. That microphone may move, and can tune
+  there. No microphone is dropped, and one that may not move ends where it began.
+- Only a picked microphone's spares go with it. They go straight after it, and land on exactly its
+  new frequency.
+- A picked microphone's spare stays behind only if it may not move, or the new frequency isn't free
+  for it.
+- If no `never-together` line lists two microphones by their own names, none goes with another.
 - If a plan is accepted with its lines in two orders, both get the same moves.
 
 **Commands.**
@@ -197,7 +200,7 @@ A plan is refused for a microphone outside that limit only if one of its `mic` l
 - `compare` reads each file in turn, and what it reports under a file's name is the comparison of
   that file's plan. Its closing list has just the names that it reported as wrongly called clean.
 - `retune` ends with the report of the retuned plan, and gives 0 if that's clean, and otherwise 1.
-  It prints nothing on standard output if the plan can't be read or saved, and it writes no file
+  If it stops with an error instead, it has printed nothing on standard output. It writes no file
   without `--save`.
 
 ## What's only tested
@@ -215,15 +218,16 @@ A plan is refused for a microphone outside that limit only if one of its `mic` l
   generated plan is compared with a slow model's report, and so are the lines that `retune` adds.
   That covers the order of a microphone's bands and of those with no room. `compare`'s closing line
   is tried on generated mixes of sample plans.
-- That two spares are never split if the plan treats them alike.
-- That `--save` keeps every other byte, never replaces a file, and leaves the whole plan or none
-  after a kill, a power cut or a failing disk. That `check` prints the same report for the saved
-  plan is tried on generated plans.
+- That two spares stay together if they have the same tuning, and no group, lock or other
+  `never-together` line.
+- That `--save` writes the file, or else stops with an error. That it keeps every other byte, never
+  replaces a file, and leaves the whole plan or none after a kill, a power cut or a failing disk.
+  That `check` prints the same report for the saved plan is tried on generated plans.
 - The old checker, its C glue, and the reason given for each of its misses. It runs in a sandbox,
   and has no say in the exact verdict.
-- Speed. Tours of 600 microphones whose acts share channels are run with a limit on processor time,
-  and so is retuning 40 scattered microphones, with and without spares, and a tour of 600 in which
-  each has 59 spares.
+- Speed. These run with a limit on processor time: checking tours of 600 microphones whose acts
+  share channels, retuning 40 scattered microphones with and without spares, and retuning a tour of
+  600 in which each has 59 spares and only one act has clashes.
 
 ## What's checked at run time
 Overflow and indexes are guarded where the compiler hasn't ruled them out, so such a slip would stop
