@@ -13,7 +13,7 @@ fn agrees_with_model(tour: Tour) -> Bool {
   report.retuning_lines(retuning) == lines and retuning.plan == plan_of(model.lines())
 }
 
-test "the moves, those left with no room and the new plan are the model's" (
+test "the moves, the split pairs, those with no room and the new plan are the model's" (
   drawn: Show,
   seed: u32,
 ) {

@@ -108,8 +108,24 @@ fn Tour.can_go_to(self, pack: Int, channel: Channel) -> Bool {
     and clashes_of(@show.with_pack_on(pack, channel), pack) == 0
 }
 
+// A line for each two packs that began as each other's spares, and are now on different
+// frequencies.
+fn Tour.split_since(self, start: Tour) -> List<Text> {
+  var lines = List<Text>()
+  for one in 0..@show.packs.size {
+    for other in start.spares_of(one) {
+      if other < one or @show.khz(one) == @show.khz(other) { continue }
+      (here, there) = (mhz(@show.khz(one)), mhz(@show.khz(other)))
+      lines.push("Split pair: m{one} is on {here} MHz, and m{other} is on {there} MHz.")
+    }
+  }
+
+  lines
+}
+
 // Retunes the show, and returns the lines that should come before its report.
 pub fn Tour.retune(edit self) -> List<Text> {
+  start = self
   var lines = List<Text>()
   loop {
     choices =
@@ -126,6 +142,7 @@ pub fn Tour.retune(edit self) -> List<Text> {
     }
   }
 
+  lines.append(@split_since(start))
   stuck = @waiting().map(pack => "m{pack}")
   if not stuck.is_empty() { lines.push("No room for {stuck.join(", ")}.") }
   lines
