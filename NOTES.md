@@ -1,11 +1,7 @@
 # Notes
 
 ## Open questions
-- What should happen when a spare can't go along? It may be locked or have no tuning, its tuning may
-  lack the new frequency, or it may clash there with something that the picked microphone is never
-  on with. Taking it would break rule 10, so it stays behind, and the pair is split. The picked
-  microphone moves as if it had no such spare, and no line says that one was left. Should `retune`
-  say so, look for a frequency that suits both, or leave both where they are?
+None.
 
 ## Rules that must always hold
 1. A plan is never called clean while a signal lands too near another microphone that can be on
@@ -27,6 +23,8 @@
 12. The order of a plan's lines never changes the moves.
 13. A spare that goes with a microphone lands on exactly that microphone's new frequency.
 14. A microphone goes with another only if one `never-together` line lists both by their own names.
+15. Two microphones that begin as each other's spares either end on one frequency or get one
+    `Split pair` line, never both. No others get one.
 
 ## Other rules
 - A clearance is from 1 kHz to 3,000 GHz. One of 0 is refused, since it would pass a direct hit. A

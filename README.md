@@ -96,8 +96,8 @@ where they now are.
 Of the microphones that may move, are part of a clash and have a free frequency, the one that's part
 of the most clashes is picked, the first by name on a tie. It goes to its nearest free frequency,
 the lower on a tie, and its spares follow. This repeats until none can move. `retune` prints the
-moves, then `No room for` any that may move and are still part of a clash, and then all that `check`
-would print for the new plan.
+moves, any split pairs, then `No room for` any that may move and are still part of a clash, and then
+all that `check` would print for the new plan.
 
 Retuning can miss a clean plan, or one with fewer moves. It moves one microphone at a time, never
 undoes a move, and never moves one that's in no clash to make room for another.
@@ -121,8 +121,18 @@ A spare's count is the clashes that it was part of just before it went, and it g
 0. So a microphone that has moved onto another's frequency can move again, as its spare.
 
 **A spare stays behind unless it may move and the new frequency is free for it too,** since no move
-may break a lock, leave a tuning or create a clash. The picked microphone goes all the same, and no
-line says that the pair was split. The spare can still be picked later, like any other microphone.
+may break a lock, leave a tuning or create a clash. The picked microphone goes all the same, and the
+spare can still be picked later, like any other microphone.
+
+Each two microphones that were each other's spares in the plan as given, and end on different
+frequencies, get one line, whatever parted them:
+
+    Split pair: lead is on 606.425 MHz, and spare is on 606.500 MHz.
+
+The names are in order, and the lines are in order of the first name and then the second. A pair
+that parts and meets again gets no line, and nor do two that only became spares during retuning. A
+split pair isn't a clash, so it doesn't change the verdict or the exit code.
+
 To keep a pair together, give both the same group and tuning, lock both or neither, and name both on
 every `never-together` line that names either. Otherwise a third microphone can take just one along.
 

@@ -685,6 +685,7 @@ test "a spare stays if it may not move, can't tune there or would clash there" w
     write_plan("p", [lead_and_spare.replace("mic spare 606.000 MHz band", spare), host])
     expect run_command("retune p --save new") == printed(0, [
       "move lead from 606.000 to 606.400 MHz, which clears 1",
+      "Split pair: lead is on 606.400 MHz, and spare is on 606.000 MHz.",
       "Clean: no clashes among {3 + spare.count("mic guest")} microphones.",
     ])
 
@@ -707,6 +708,8 @@ test "a spare that stays holds up no other, and can be picked in its own right" 
       "move lead from 606.000 to 606.300 MHz, which clears 1",
       "move spare from 606.000 to 606.300 MHz with lead, which clears 1",
       "move old from 606.000 to 606.500 MHz, which clears 1",
+      "Split pair: lead is on 606.300 MHz, and old is on 606.500 MHz.",
+      "Split pair: old is on 606.500 MHz, and spare is on 606.300 MHz.",
       "Clean: no clashes among 3 microphones.",
     ])
   })
@@ -727,6 +730,7 @@ test "of two spares that can be on together, only the first goes" with scenarios
     expect run_command("retune p") == printed(0, [
       "move lead from 606.000 to 606.400 MHz, which clears 2",
       "move spare from 606.000 to 606.400 MHz with lead, which clears 1",
+      "Split pair: lead is on 606.400 MHz, and third is on 606.000 MHz.",
       "Clean: no clashes among 5 microphones.",
     ])
   })
@@ -746,6 +750,7 @@ test "a spare's own spares don't go with it" with scenarios {
     expect run_command("retune p") == printed(0, [
       "move lead from 606.000 to 606.400 MHz, which clears 1",
       "move spare from 606.000 to 606.400 MHz with lead, which clears 0",
+      "Split pair: spare is on 606.400 MHz, and third is on 606.000 MHz.",
       "Clean: no clashes among 4 microphones.",
     ])
   })

@@ -8,6 +8,8 @@ import ./verdict { Verdict }
 
 fn mic_text(mic: Mic) -> Text { "{mic.name} at {as_mhz(mic.khz)} MHz" }
 
+fn place_text(mic: Mic) -> Text { "{mic.name} is on {as_mhz(mic.khz)} MHz" }
+
 fn term_text(term: Term) -> Text {
   times = if term.factor.abs() == 1 { "" } else { "{term.factor.abs()} x " }
   "{times}{as_mhz(term.mic.khz)} ({term.mic.name})"
@@ -62,6 +64,10 @@ pub fn retuning_lines(retuning: Retuning) -> List<Text> {
     company = if move.spare_of is some(picked) { " with {picked.name}" } else { "" }
     "move {move.mic.name} {journey}{company}, which clears {move.clears.with_commas()}"
   })
+
+  for pair in retuning.split {
+    lines.push("Split pair: {place_text(pair.first)}, and {place_text(pair.second)}.")
+  }
 
   if not retuning.stuck.is_empty() { lines.push("No room for {retuning.stuck.join(", ")}.") }
   lines

@@ -11,9 +11,14 @@ pub data Move { mic: Mic, to: MicKhz, clears: Int, spare_of: Mic? = none }
 
 pub fn Move.picked(self) -> Mic { @spare_of else @mic }
 
+// Two microphones that began as each other's spares, as they ended. The first by name is first.
+pub data SplitPair { first: Mic, second: Mic }
+
 pub data Retuning {
   moves: List<Move>,
   plan: Plan,
+  // These are in order of the first name, and then of the second.
+  split: List<SplitPair>,
   // The microphones that may move and are still part of a clash, in order of name.
   stuck: List<Text>,
   // The plan before each move, and after the last. Only proofs keep these.
@@ -134,8 +139,27 @@ pub fn Retuning.of(start: Plan) -> Retuning {
     spec stages = stages + [stage]
   }
 
+  split = split_pairs(start, stage.plan)
   stuck = stage.waiting().map(mic => mic.name).sorted()
-  Retuning { moves, plan: stage.plan, stuck, stages: proof_only(stages) }
+  Retuning { moves, plan: stage.plan, split, stuck, stages: proof_only(stages) }
+}
+
+fn split_pairs(start: Plan, end: Plan) -> List<SplitPair> {
+  before = start.mics.sorted_by(mic => mic.name[..])
+  after = before.map(mic => {
+    end.mics.first_where(kept => kept.name == mic.name) else panic("no microphone is dropped")
+  })
+
+  var split = List<SplitPair>()
+  for i, first in after {
+    for j in i + 1..after.size {
+      if first.khz != after[j].khz and start.rules.are_spares(before[i], before[j]) {
+        split.push(SplitPair { first, second: after[j] })
+      }
+    }
+  }
+
+  split
 }
 
 fn Move.apply(self, take plan: Plan) -> Plan {
