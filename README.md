@@ -196,6 +196,8 @@ tested.
   new frequency.
 - A picked microphone's spare stays behind only if it may not move, or the new frequency isn't free
   for it.
+- Two microphones are listed as a split pair exactly when they began as each other's spares and end
+  on different frequencies. Each is listed once, in order, with the frequencies that they end on.
 - If no `never-together` line lists two microphones by their own names, none goes with another.
 - If a plan is accepted with its lines in two orders, both get the same moves.
 

@@ -6,7 +6,7 @@ import ./frequency { MicKhz }
 import ./plan { Band, Mic, Plan, Rules, Tuning }
 import ./plan_file { from_words }
 import ./plan_format
-import ./retuning { Move, Retuning, Stage, follow }
+import ./retuning { Move, Retuning, SplitPair, Stage, follow }
 import ./room { is_free, would_be_part_of }
 import ./search { clashes_on }
 import ./verdict { Verdict, blames, is_clash_of, times_blamed }

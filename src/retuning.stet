@@ -14,10 +14,24 @@ pub fn Move.picked(self) -> Mic { @spare_of else @mic }
 // Two microphones that began as each other's spares, as they ended. The first by name is first.
 pub data SplitPair { first: Mic, second: Mic }
 
+pub spec fn SplitPair.is_before(self, other: SplitPair) -> Bool {
+  @first.name < other.first.name
+    or (@first.name == other.first.name and @second.name < other.second.name)
+}
+
+pub spec fn is_split(start: Plan, end: Plan, pair: SplitPair) -> Bool {
+  end.mics.has(pair.first)
+    and end.mics.has(pair.second)
+    and pair.first.name < pair.second.name
+    and pair.first.khz != pair.second.khz
+    and any a in start.mics, b in start.mics {
+      a.name == pair.first.name and b.name == pair.second.name and start.rules.are_spares(a, b)
+    }
+}
+
 pub data Retuning {
   moves: List<Move>,
   plan: Plan,
-  // These are in order of the first name, and then of the second.
   split: List<SplitPair>,
   // The microphones that may move and are still part of a clash, in order of name.
   stuck: List<Text>,
@@ -129,10 +143,14 @@ pub fn Retuning.of(start: Plan) -> Retuning {
       result.stuck.has(name) == last.plan.mics.any(mic => mic.name == name and last.is_waiting(mic))
     }
 
+  claim every pair: SplitPair { result.split.has(pair) == is_split(start, result.plan, pair) }
+  claim result.split.strictly_sorted((one, other) => one.is_before(other))
+
   var stage = Stage.first(start), moves = List<Move>()
   spec var stages: List<Stage> = [stage]
   while stage.next_move() is some(move) {
     invariant follow(stages, start, moves) and identical(stages[moves.size], stage)
+    invariant keeps_every_name(start, stage.plan)
 
     stage = stage.after(move)
     moves.push(move)
@@ -144,17 +162,41 @@ pub fn Retuning.of(start: Plan) -> Retuning {
   Retuning { moves, plan: stage.plan, split, stuck, stages: proof_only(stages) }
 }
 
+spec fn keeps_every_name(start: Plan, end: Plan) -> Bool {
+  every mic in start.mics { end.mics.any(kept => kept.name == mic.name) }
+}
+
 fn split_pairs(start: Plan, end: Plan) -> List<SplitPair> {
+  proved require keeps_every_name(start, end)
+  claim every pair: SplitPair { result.has(pair) == is_split(start, end, pair) }
+  claim result.strictly_sorted((one, other) => one.is_before(other))
+
   before = start.mics.sorted_by(mic => mic.name[..])
   after = before.map(mic => {
     end.mics.first_where(kept => kept.name == mic.name) else panic("no microphone is dropped")
   })
 
+  prove after.strictly_sorted((one, other) => one.name < other.name)
+
   var split = List<SplitPair>()
   for i, first in after {
+    invariant split.strictly_sorted((one, other) => one.is_before(other))
+    invariant every pair: SplitPair {
+      split.has(pair) == (is_split(start, end, pair) and after[..i].has(pair.first))
+    }
+
     for j in i + 1..after.size {
+      invariant split.strictly_sorted((one, other) => one.is_before(other))
+      invariant every pair: SplitPair {
+        spec is_done =
+          after[..i].has(pair.first) or (pair.first == first and after[..j].has(pair.second))
+        split.has(pair) == (is_split(start, end, pair) and is_done)
+      }
+
       if first.khz != after[j].khz and start.rules.are_spares(before[i], before[j]) {
-        split.push(SplitPair { first, second: after[j] })
+        pair = SplitPair { first, second: after[j] }
+        prove every earlier in split { earlier.is_before(pair) }
+        split.push(pair)
       }
     }
   }

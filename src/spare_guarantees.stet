@@ -146,3 +146,40 @@ proof fn a_move_makes_no_room_where_it_lands(before: Plan, move: Move, after: Pl
     prove not would_be_part_of(after, joined, clash)
   }
 }
+
+// These say what would hurt on stage, however a pair came to be split.
+
+spec fn names_both(pair: SplitPair, a: Mic, b: Mic) -> Bool {
+  (pair.first.name == a.name and pair.second.name == b.name)
+    or (pair.first.name == b.name and pair.second.name == a.name)
+}
+
+pub proof fn spares_end_together_or_are_reported(
+  start: Plan,
+  a: Mic,
+  b: Mic,
+  a_end: Mic,
+  b_end: Mic,
+) {
+  require start.mics.has(a), Retuning.of(start).plan.mics.has(a_end), a_end.name == a.name
+  require start.mics.has(b), Retuning.of(start).plan.mics.has(b_end), b_end.name == b.name
+
+  spec retuning = Retuning.of(start)
+  claim retuning.split.any(pair => names_both(pair, a, b))
+    == (start.rules.are_spares(a, b) and a_end.khz != b_end.khz)
+
+  spec ends = if a.name < b.name {
+    SplitPair { first: a_end, second: b_end }
+  } else {
+    SplitPair { first: b_end, second: a_end }
+  }
+
+  prove if start.rules.are_spares(a, b) and a_end.khz != b_end.khz { retuning.split.has(ends) }
+}
+
+pub proof fn no_pair_is_reported_twice(start: Plan, i: Int, j: Int) {
+  require 0 <= i < j < Retuning.of(start).split.size
+
+  spec split = Retuning.of(start).split
+  claim not names_both(split[i], split[j].first, split[j].second)
+}
