@@ -149,6 +149,21 @@ test "a plan that can't be read gets no verdict" with scenarios {
   })
 }
 
+test "every command refuses a plan with a NUL in a comment" with scenarios {
+  with_tool(() => {
+    damaged = "# note{"\u{0}".repeat(10)}mic b 606.1 MHz"
+    write_file("show.plan", "{usual_clearances}mic a 606 MHz\n{damaged}\n")
+    refusal = refused("show.plan:5: the line has a control character in it")
+    expect run_command("check show.plan") == refusal
+    expect run_command("retune show.plan --save new.plan") == refusal
+    expect read_file("new.plan") is none
+    expect run_command("compare show.plan") == CommandResult {
+      ..refusal,
+      stdout: "The old check wrongly called 0 of 0 plans clean (1 more couldn't be read)\n",
+    }
+  })
+}
+
 const limit = "but a microphone has to be from 25 to 7000 MHz"
 
 test "a plan with a slipped unit gets no verdict" with scenarios {
