@@ -31,6 +31,32 @@ test "a comment can't hide a microphone behind a rarer kind of line break" {
   expect refusal("\u{c}\n# a page break is still blank,\tand a comment can have a tab") is none
 }
 
+test "a plan with any stretch zeroed is refused at the line where the damage begins" {
+  line_end = each("\n", "\r\n", "\r")
+  lines = "# Leeds\nmic a 606 MHz # lead\n\n#\n  # stage left\nmic Vox#1 607 MHz\n{clearances}# end"
+  sample = lines.replace("\n", line_end)
+  expect parse(sample).mics.size == 2
+
+  for from in 0..sample.size {
+    line_number = 1 + sample[..from].count(line_end[..1])
+    for to in from + 1..=sample.size {
+      damaged = "{sample[..from]}{"\u{0}".repeat(to - from)}{sample[to..]}"
+      expect parse(damaged) fails InvalidPlan { line_number, problem: :unprintable }
+    }
+  }
+}
+
+test "a mistake on an earlier line is reported before a NUL, in a comment or not" {
+  damaged = each("# note\u{0}", "mic a\u{0} 600 MHz", "mic Vox#1\u{0} 600 MHz")
+  expect refusal("mike\n{damaged}") == (1, :unknown_line)
+}
+
+test "a comment can have any character but a NUL or a line break" (drawn: Char) {
+  char = each(drawn, '\u{1}', '\u{1b}', '\u{7f}')
+  if char is '\u{0}' | '\n'..='\r' | '\u{85}' | '\u{2028}' | '\u{2029}' { return }
+  expect parse("{clearances}mic a 600 MHz # {char} mic b 600 MHz").mics.size == 1
+}
+
 test "never-together keeps apart every two names on its own line, and no others" {
   mics = "mic a 31 MHz one\nmic b 32 MHz two\nmic c 33 MHz\nmic d 34 MHz\nmic e 35 MHz one\n"
   plan = parse("never-together one two c\nnever-together c d\n{mics}{clearances}")
