@@ -62,5 +62,7 @@ None.
 - A `#` begins a comment only at the start of a word.
 - A line ends at LF, CR LF or CR. A plan is refused if a `#` is followed on its line by a rarer
   line break (VT, FF, NEL, U+2028 or U+2029), since a comment could then hide a microphone.
+- A NUL in a comment is reported just as one outside a comment is, so a mistake on an earlier line
+  comes first. Other control characters are allowed in a comment.
 - A plan with clearances and no microphones is clean.
 - `compare` reports a plan that it can't read, goes on with the rest, and exits with 2.

@@ -67,6 +67,9 @@ A microphone has to be from 25 to 7000 MHz, both included, in whichever unit it'
 with one outside that is refused, which catches a slip such as 608 kHz for 608 MHz. A wrong digit,
 or a wrong unit on a clearance, can't be told from a right one.
 
+A plan with a NUL byte is refused, even if that's in a comment, since a bad copy may have zeroed a
+stretch of the file.
+
 `tuning` names a microphone or a group. It can tune to the low end, and to each whole number of
 steps above that, up to and including the high end. A microphone's own line outranks its group's,
 and a plan with a microphone that's off its tuning is refused. `locked` lists microphones or groups.
@@ -222,6 +225,7 @@ tested.
   every line of up to four names is tried on one small plan. Samples of Unicode's spaces and
   invisible characters are put at every place in another, which has to be refused or mean what it
   looks like.
+- That a NUL gets a plan refused. Every stretch of one small plan with comments is zeroed in turn.
 - Other spellings of an amount, such as 606.1 MHz, and that a part of a kilohertz is refused.
 - That an unknown name, a second tuning for a name or a label used twice is refused, and which line
   a refusal names.

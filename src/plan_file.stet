@@ -106,7 +106,13 @@ pub fn parse(text: Str) -> Plan {
     fail InvalidPlan { line_number: index + 1, problem: :unprintable }
   }
 
-  from_words(lines.map(line => words_before_comment(line)))
+  from_words(lines.map(line => words_to_read(line)))
+}
+
+// A NUL is a sign of damage that may have wiped out a line end. So a comment that has one isn't
+// skipped, and is refused like any other words with a control character.
+fn words_to_read(line: Str) -> List<Str> {
+  if line.has(0) { line.words().list() } else { words_before_comment(line) }
 }
 
 // Makes a plan from the words of each line.
