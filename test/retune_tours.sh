@@ -6,8 +6,9 @@ set -eu
 ulimit -t 15
 
 # Prints a plan of $1 acts with $2 microphones each, all of which TV has pushed off their channels.
+# $3 is how they're kept apart: by one line, or by a line for each two acts.
 tour() {
-  awk -v acts="$1" -v size="$2" 'BEGIN {
+  awk -v acts="$1" -v size="$2" -v apart="$3" 'BEGIN {
     print "clearance spacing 300 kHz\nclearance pair 100 kHz\nclearance triple 50 kHz"
     print "blocked tv 470 MHz to 494 MHz"
     for (a = 0; a < acts; a++) {
@@ -17,8 +18,9 @@ tour() {
       }
       print "tuning act" a, "470 MHz to 530 MHz step 25 kHz"
       all = all " act" a
+      for (b = 0; apart == "acts" && b < a; b++) print "never-together act" a, "act" b
     }
-    print "never-together" all
+    if (apart == "line") print "never-together" all
   }'
 }
 
@@ -29,9 +31,32 @@ retune() {
   [ "$code" = "$1" ] || { echo "expected exit code $1, but got $code"; exit 1; }
 }
 
+# Each of the first $1 acts has to have got just the moves that it gets in a plan of its own.
+expect_own_moves() {
+  grep -v '^never-together' tour.plan > unlisted.plan
+  for act in $(seq 0 $(($1 - 1))); do
+    grep -E "^(clearance|blocked|mic host) | act$act( |\$)" unlisted.plan > act.plan
+    "$PROGRAM" retune act.plan > alone || [ $? = 1 ]
+    grep '^move ' alone > expected
+    grep "^move a${act}m" retuned | cmp - expected
+  done
+}
+
 echo "60 acts of 10"
-tour 60 10 > tour.plan
+tour 60 10 line > tour.plan
 retune 0
 [ "$(head -n 1 retuned)" = "move a12m5 from 481.500 to 494.550 MHz, which clears 21" ]
 [ "$(grep -c '^move ' retuned)" = 600 ]
 [ "$(cksum < retuned)" = "2517346684 32961" ]
+
+# However a tour is divided and written down, its acts don't hold each other up. Nor does a host who
+# is on with all of them.
+for size in 10 4 1; do
+  acts=$((600 / size))
+  for apart in line acts; do
+    echo "$acts acts of $size and a host, kept apart by $apart"
+    { tour "$acts" "$size" "$apart"; echo "mic host 495 MHz"; } > tour.plan
+    retune 0
+    expect_own_moves "$acts"
+  done
+done
