@@ -70,12 +70,20 @@ pub fn Rules.may_move(self, mic: Mic) -> Bool {
 }
 
 // The microphones are kept in order of frequency, for the search, and then of name, so that a
-// report doesn't depend on the order they were listed in.
-pub type Plan { pub readonly mics: List<Mic>, pub readonly rules: Rules }
+// report doesn't depend on the order they were listed in. The rules can be large, so plans that are
+// made from one another share them.
+pub type Plan { pub readonly mics: List<Mic>, pub readonly rules: Frozen<Rules> }
   claim every i in 0..@mics.size, j in i..@mics.size { @mics[i].khz <= @mics[j].khz }
   claim @mics.all_distinct(mic => mic.name)
 
 pub fn Plan.new(mics: [Mic], rules: Rules) -> Plan {
+  proved require mics.all_distinct(mic => mic.name)
+  claim is_permutation(result.mics, mics) and identical(result.rules.value, rules)
+
+  in_order(mics, Frozen.of(rules))
+}
+
+fn in_order(mics: [Mic], rules: Frozen<Rules>) -> Plan {
   proved require mics.all_distinct(mic => mic.name)
   claim is_permutation(result.mics, mics) and identical(result.rules, rules)
 
@@ -89,6 +97,17 @@ pub fn Plan.without(take self, name: Str) -> Plan {
   Plan { mics: @mics.filter(mic => mic.name != name), rules: take @rules }
 }
 
+// Keeps just this microphone and those that can be on with it.
+pub fn Plan.around(self, mic: Mic) -> Plan {
+  claim every other: Mic {
+    result.mics.has(other) == (@mics.has(other) and (other == mic or @rules.can_meet(mic, other)))
+  }
+
+  claim identical(result.rules, @rules)
+
+  Plan { mics: @mics.filter(other => other == mic or @rules.can_meet(mic, other)), rules: @rules }
+}
+
 pub fn Plan.with_mic_at(take self, name: Str, khz: MicKhz) -> Plan {
   claim identical(result.rules, old @rules)
   claim every mic in old @mics {
@@ -99,5 +118,5 @@ pub fn Plan.with_mic_at(take self, name: Str, khz: MicKhz) -> Plan {
     if mic.name == name { mic.khz == khz } else { (old @mics).has(mic) }
   }
 
-  Plan(@mics.map(mic => if mic.name == name { Mic { ..mic, khz } } else { mic }), @rules)
+  in_order(@mics.map(mic => if mic.name == name { Mic { ..mic, khz } } else { mic }), @rules)
 }

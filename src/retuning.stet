@@ -1,10 +1,9 @@
 // Moves microphones out of their clashes, one at a time, and takes their spares along.
-import ./clash { Clash }
 import ./dial { is_no_worse }
 import ./frequency { MicKhz }
 import ./plan { Mic, Plan }
 import ./room { is_free }
-import ./verdict { Verdict, is_clash_of, times_blamed }
+import ./verdict { Blame, times_blamed }
 
 // The microphones are as they were before they moved. One that was picked itself has no `spare_of`.
 pub data Move { mic: Mic, to: MicKhz, clears: Int, spare_of: Mic? = none }
@@ -39,18 +38,14 @@ pub data Retuning {
   stages: ProofOnly<List<Stage>>,
 }
 
-pub data Stage { plan: Plan, verdict: Verdict, last_move: Move? }
+pub data Stage { plan: Plan, blame: Blame, last_move: Move? }
 
-pub spec fn Stage.has_its_verdict(self) -> Bool {
-  every clash: Clash {
-    @verdict.clashes.count_of(clash) == Int(is_clash_of(@plan, clash))
-  }
-}
+pub spec fn Stage.has_its_blame(self) -> Bool { @blame.is_for(@plan) }
 
-pub spec fn Stage.blame(self, mic: Mic) -> Int { times_blamed(@verdict.clashes, mic.name) }
+pub spec fn Stage.blame_of(self, mic: Mic) -> Int { times_blamed(@blame.clashes, mic.name) }
 
 pub spec fn Stage.is_waiting(self, mic: Mic) -> Bool {
-  @plan.mics.has(mic) and @plan.rules.may_move(mic) and @blame(mic) > 0
+  @plan.mics.has(mic) and @plan.rules.may_move(mic) and @blame_of(mic) > 0
 }
 
 pub spec fn Stage.can_move(self, mic: Mic, khz: MicKhz) -> Bool {
@@ -84,7 +79,7 @@ pub spec fn Stage.calls_for(self, move: Move) -> Bool {
 // The move is made by the first by name of the spares that can go along.
 pub spec fn Stage.takes_along(self, move: Move) -> Bool {
   @can_go_along(move.mic)
-    and move.clears == @blame(move.mic)
+    and move.clears == @blame_of(move.mic)
     and @last_move is some(last)
     and move.spare_of == last.picked()
     and move.to == last.to
@@ -96,15 +91,18 @@ pub spec fn Stage.takes_along(self, move: Move) -> Bool {
 // The move is made by the microphone with the most clashes, and then the first by name, of those
 // that can move. It goes to its nearest free frequency, and then the lower.
 pub spec fn Stage.picks(self, move: Move) -> Bool {
-  @can_move(move.mic, move.to) and move.clears == @blame(move.mic) and every mic: Mic, khz: MicKhz {
-    if @can_move(mic, khz) {
-      if mic == move.mic {
-        is_no_worse(move.to, khz, mic.khz)
-      } else {
-        @blame(mic) < move.clears or (@blame(mic) == move.clears and move.mic.name < mic.name)
+  @can_move(move.mic, move.to)
+    and move.clears == @blame_of(move.mic)
+    and every mic: Mic, khz: MicKhz {
+      if @can_move(mic, khz) {
+        if mic == move.mic {
+          is_no_worse(move.to, khz, mic.khz)
+        } else {
+          @blame_of(mic) < move.clears
+            or (@blame_of(mic) == move.clears and move.mic.name < mic.name)
+        }
       }
     }
-  }
 }
 
 pub spec fn Stage.is_last(self) -> Bool {
@@ -124,7 +122,7 @@ pub spec fn follow(stages: [Stage], start: Plan, moves: [Move]) -> Bool {
   stages.size == moves.size + 1
     and identical(stages[0].plan, start)
     and stages[0].last_move is none
-    and (every stage in stages { stage.has_its_verdict() })
+    and (every stage in stages { stage.has_its_blame() })
     and every i in 0..moves.size {
       stages[i].calls_for(moves[i])
         and moves[i].leads(stages[i].plan, stages[i + 1].plan)
@@ -212,26 +210,25 @@ fn Move.apply(self, take plan: Plan) -> Plan {
 }
 
 fn Stage.first(take plan: Plan) -> Stage {
-  claim identical(result.plan, old plan) and result.has_its_verdict() and result.last_move is none
+  claim identical(result.plan, old plan) and result.has_its_blame() and result.last_move is none
 
-  Stage { verdict: Verdict.of(plan), plan, last_move: none }
+  Stage { blame: Blame(plan), plan, last_move: none }
 }
 
 fn Stage.after(take self, move: Move) -> Stage {
-  proved require @has_its_verdict(), @calls_for(move)
-  claim move.leads(old @plan, result.plan) and result.has_its_verdict() and result.last_move == move
+  proved require @has_its_blame(), @calls_for(move)
+  claim move.leads(old @plan, result.plan) and result.has_its_blame() and result.last_move == move
 
-  plan = move.apply(take @plan)
-
-  // No move creates a clash, so one that clears none needs no new check.
-  verdict = if move.clears == 0 { take @verdict } else { Verdict.of(plan) }
-  Stage { plan, verdict, last_move: move }
+  // No move creates a clash, so only those that it clears have to be found.
+  var blame = take @blame
+  if move.clears > 0 { blame.clear(@plan, move.mic) }
+  Stage { plan: move.apply(take @plan), blame, last_move: move }
 }
 
 fn Stage.waiting(self) -> List<Mic> {
   claim every mic: Mic { result.has(mic) == @is_waiting(mic) }
 
-  @plan.mics.filter(mic => @plan.rules.may_move(mic) and @verdict.blame_of(mic.name) > 0)
+  @plan.mics.filter(mic => @plan.rules.may_move(mic) and @blame.count(mic.name) > 0)
 }
 
 fn Stage.next_move(self) -> Move? {
@@ -253,7 +250,7 @@ fn Stage.next_spare(self) -> Move? {
     invariant every tried in queue[..i] { not @can_go_along(tried) }
 
     if @plan.rules.may_move(mic) and room.has_room_at(@plan, mic, last.to) {
-      return Move { mic, to: last.to, clears: @verdict.blame_of(mic.name), spare_of: last.picked() }
+      return Move { mic, to: last.to, clears: @blame.count(mic.name), spare_of: last.picked() }
     }
   }
 
@@ -267,12 +264,12 @@ fn Stage.next_pick(self) -> Move? {
     every mic: Mic, khz: MicKhz { not @can_move(mic, khz) }
   }
 
-  queue = @waiting().sorted_by(mic => (-@verdict.blame_of(mic.name), mic.name[..]))
+  queue = @waiting().sorted_by(mic => (-@blame.count(mic.name), mic.name[..]))
   for i, mic in queue {
     invariant every tried in queue[..i], khz: MicKhz { not is_free(@plan, tried, khz) }
 
     if room.nearest_free(@plan, mic) is some(to) {
-      return Move { mic, to, clears: @verdict.blame_of(mic.name) }
+      return Move { mic, to, clears: @blame.count(mic.name) }
     }
   }
 

@@ -34,17 +34,17 @@ proof fn a_move_keeps_just_the_other_clashes(before: Plan, move: Move, after: Pl
 }
 
 proof fn losing_a_microphones_clashes(before: Stage, after: Plan, name: Text) {
-  require before.has_its_verdict()
+  require before.has_its_blame()
   require every clash: Clash {
     is_clash_of(after, clash) == (is_clash_of(before.plan, clash) and not blames(clash, name))
   }
 
   claim Verdict.of(before.plan).clash_count - Verdict.of(after).clash_count
-    == times_blamed(before.verdict.clashes, name)
+    == times_blamed(before.blame.clashes, name)
 
-  prove is_permutation(Verdict.of(before.plan).clashes, before.verdict.clashes)
+  prove is_permutation(Verdict.of(before.plan).clashes, before.blame.clashes)
 
-  spec kept = before.verdict.clashes.filter(clash => not blames(clash, name))
+  spec kept = before.blame.clashes.filter(clash => not blames(clash, name))
   prove is_permutation(Verdict.of(after).clashes, kept)
 }
 
@@ -185,14 +185,14 @@ spec fn retune_alike(one: Plan, other: Plan) -> Bool {
 }
 
 proof fn alike_stages_have_the_same_blame(one: Stage, other: Stage) {
-  require are_alike(one.plan, other.plan), one.has_its_verdict(), other.has_its_verdict()
-  claim every mic: Mic { one.blame(mic) == other.blame(mic) }
+  require are_alike(one.plan, other.plan), one.has_its_blame(), other.has_its_blame()
+  claim every mic: Mic { one.blame_of(mic) == other.blame_of(mic) }
 
   prove every clash: Clash {
     is_clash_of(one.plan, clash) == is_clash_of(other.plan, clash)
   }
 
-  prove is_permutation(one.verdict.clashes, other.verdict.clashes)
+  prove is_permutation(one.blame.clashes, other.blame.clashes)
 }
 
 proof fn alike_plans_have_the_same_room(one: Plan, other: Plan, mic: Mic, khz: MicKhz) {
@@ -206,18 +206,18 @@ proof fn alike_plans_have_the_same_room(one: Plan, other: Plan, mic: Mic, khz: M
 }
 
 proof fn alike_stages_have_the_same_choices(one: Stage, other: Stage, move: Move) {
-  require retune_alike(one.plan, other.plan), one.has_its_verdict(), other.has_its_verdict()
+  require retune_alike(one.plan, other.plan), one.has_its_blame(), other.has_its_blame()
   require one.last_move == other.last_move
   claim one.can_move(move.mic, move.to) == other.can_move(move.mic, move.to)
   claim one.can_go_along(move.mic) == other.can_go_along(move.mic)
-  claim one.blame(move.mic) == other.blame(move.mic)
+  claim one.blame_of(move.mic) == other.blame_of(move.mic)
 
   alike_stages_have_the_same_blame(one, other)
   alike_plans_have_the_same_room(one.plan, other.plan, move.mic, move.to)
 }
 
 proof fn alike_stages_call_for_one_move(one: Stage, other: Stage, move: Move, other_move: Move) {
-  require retune_alike(one.plan, other.plan), one.has_its_verdict(), other.has_its_verdict()
+  require retune_alike(one.plan, other.plan), one.has_its_blame(), other.has_its_blame()
   require one.last_move == other.last_move, one.calls_for(move), other.calls_for(other_move)
   claim move == other_move
 

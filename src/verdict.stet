@@ -97,13 +97,6 @@ fn add_blame(edit blame: Map<Text, Int>, mics: [Mic]) {
 
 pub fn Verdict.is_clean(self) -> Bool { @clash_count == 0 }
 
-// How many clashes this microphone is part of.
-pub fn Verdict.blame_of(self, name: Str) -> Int {
-  claim result == times_blamed(@clashes, name)
-
-  @blame.get(name) else 0
-}
-
 // Returns none for a clean plan. Every microphone that ties is named, so no order picks a winner.
 pub fn Verdict.best_removal(self) -> Removal? {
   claim (result is none) == @is_clean()
@@ -120,4 +113,63 @@ pub fn Verdict.best_removal(self) -> Removal? {
   prove if @clashes.first() is some(first) { times_blamed(@clashes, first.victim.name) > 0 }
   clears = try @blame.values().max()
   Removal { names: @blame.filter((_, count) => count == clears).keys().sorted(), clears }
+}
+
+// How many clashes each microphone is part of. Unlike a verdict, this can be kept up as they clear.
+pub type Blame { counts: Map<Text, Int>, pub readonly clashes: ProofOnly<List<Clash>> }
+  claim every name: Text { (@counts.get(name) else 0) == times_blamed(@clashes, name) }
+
+pub spec fn Blame.is_for(self, plan: Plan) -> Bool {
+  every clash: Clash { @clashes.count_of(clash) == Int(is_clash_of(plan, clash)) }
+}
+
+pub fn Blame.new(plan: Plan) -> Blame {
+  claim result.is_for(plan)
+
+  verdict = Verdict.of(plan)
+  Blame { counts: verdict.blame, clashes: verdict.clashes }
+}
+
+pub fn Blame.count(self, name: Str) -> Int {
+  claim result == times_blamed(@clashes, name)
+
+  @counts.get(name) else 0
+}
+
+// Takes off the clashes that this microphone is part of.
+pub fn Blame.clear(edit self, plan: Plan, mic: Mic) {
+  proved require @is_for(plan), plan.mics.has(mic)
+  claim @clashes == (old @clashes).filter(clash => not blames(clash, mic.name))
+
+  cleared = clashes_with(plan, mic)
+  for i, clash in cleared {
+    invariant every name: Text {
+      (@counts.get(name) else 0) == times_blamed(@clashes, name) - times_blamed(cleared[..i], name)
+    }
+
+    for other in clash.mics() { @counts.get_or_insert(other.name, 0) -= 1 }
+  }
+
+  @clashes = proof_only(@clashes.filter(clash => not blames(clash, mic.name)))
+}
+
+// Only those that can be on with a microphone share its clashes, so the rest aren't searched.
+fn clashes_with(plan: Plan, mic: Mic) -> List<Clash> {
+  proved require plan.mics.has(mic)
+  claim every clash: Clash {
+    result.count_of(clash) == Int(is_clash_of(plan, clash) and blames(clash, mic.name))
+  }
+
+  near = plan.around(mic)
+  var found = List<Clash>()
+  for i, victim in near.mics {
+    invariant every clash: Clash {
+      spec is_done = is_clash_of(near, clash) and near.mics[..i].has(clash.victim)
+      found.count_of(clash) == Int(is_done and blames(clash, mic.name))
+    }
+
+    found.append(search.clashes_on(near, victim).filter(clash => clash.mics().has(mic)))
+  }
+
+  found
 }
