@@ -6,11 +6,20 @@ set -eu
 ulimit -t 15
 
 # Prints a plan of $1 acts with $2 microphones each, all of which TV has pushed off their channels.
-# $3 is how they're kept apart: by one line, or by a line for each two acts.
+# $3 is how they're kept apart: by one line, or by a line for each two acts. There may also be a cast
+# of $4, which is scattered above the TV and is kept apart from the acts in the same way.
 tour() {
-  awk -v acts="$1" -v size="$2" -v apart="$3" 'BEGIN {
+  awk -v acts="$1" -v size="$2" -v apart="$3" -v cast="${4:-0}" 'BEGIN {
     print "clearance spacing 300 kHz\nclearance pair 100 kHz\nclearance triple 50 kHz"
     print "blocked tv 470 MHz to 494 MHz"
+    for (m = 0; m < cast; m++) {
+      seed = (seed * 75 + 74) % 65537
+      print "mic cast" m, 502000 + 25 * (seed % 7680), "kHz cast"
+    }
+    if (cast > 0) {
+      print "tuning cast 502 MHz to 694 MHz step 25 kHz"
+      all = " cast"
+    }
     for (a = 0; a < acts; a++) {
       for (m = 0; m < size; m++) {
         seed = (seed * 75 + 74) % 65537
@@ -19,6 +28,7 @@ tour() {
       print "tuning act" a, "470 MHz to 530 MHz step 25 kHz"
       all = all " act" a
       for (b = 0; apart == "acts" && b < a; b++) print "never-together act" a, "act" b
+      if (apart == "acts" && cast > 0) print "never-together cast act" a
     }
     if (apart == "line") print "never-together" all
   }'
@@ -48,6 +58,21 @@ retune 0
 [ "$(head -n 1 retuned)" = "move a12m5 from 481.500 to 494.550 MHz, which clears 21" ]
 [ "$(grep -c '^move ' retuned)" = 600 ]
 [ "$(cksum < retuned)" = "2517346684 32961" ]
+
+echo "10 acts of 8, and a cast of 44 in which one has room"
+tour 10 8 line 44 > tour.plan
+retune 1
+[ "$(head -n 1 retuned)" = "move cast26 from 670.500 to 691.700 MHz, which clears 16" ]
+[ "$(cksum < retuned)" = "3122608143 59261" ]
+
+echo "10 acts of 8, and a cast of 80 with no room"
+{ tour 10 8 line 80; echo "locked cast"; } > tour.plan
+retune 1
+mv retuned locked
+tour 10 8 line 80 > tour.plan
+retune 1
+[ "$(grep -c '^move ' retuned)" = 80 ]
+grep -v '^No room for cast0, cast1, ' retuned | cmp - locked
 
 # However a tour is divided and written down, its acts don't hold each other up. Nor does a host who
 # is on with all of them.
