@@ -85,3 +85,18 @@ for size in 10 4 1; do
     expect_own_moves "$acts"
   done
 done
+
+# Nor do any that have no room, whatever the reason and however many moves the others make.
+for reason in crowding tv; do
+  for apart in line acts; do
+    echo "60 acts of 10, a host and a cast with no room for $reason, kept apart by $apart"
+    case $reason in
+      crowding) tour 60 10 "$apart" 80 ;;
+      tv) tour 60 10 "$apart" 40; echo "blocked tv2 502 MHz to 694 MHz" ;;
+    esac > tour.plan
+    echo "mic host 495 MHz" >> tour.plan
+    retune 1
+    grep -q '^No room for ' retuned
+    expect_own_moves 60
+  done
+done
