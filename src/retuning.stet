@@ -144,12 +144,15 @@ pub fn Retuning.of(start: Plan) -> Retuning {
   claim every pair: SplitPair { result.split.has(pair) == is_split(start, result.plan, pair) }
   claim result.split.strictly_sorted((one, other) => one.is_before(other))
 
-  var stage = Stage.first(start), moves = List<Move>()
+  var stage = Stage.first(start), moves = List<Move>(), no_room = Set<Mic>()
   spec var stages: List<Stage> = [stage]
-  while stage.next_move() is some(move) {
+  while stage.next_move(edit no_room) is some(move) {
     invariant follow(stages, start, moves) and identical(stages[moves.size], stage)
     invariant keeps_every_name(start, stage.plan)
+    invariant have_no_room(stage.plan, no_room)
 
+    // A move can only make room for those that can be on with its microphone.
+    no_room.retain(mic => not stage.plan.rules.can_meet(mic, move.mic))
     stage = stage.after(move)
     moves.push(move)
     spec stages = stages + [stage]
@@ -202,6 +205,10 @@ fn split_pairs(start: Plan, end: Plan) -> List<SplitPair> {
   split
 }
 
+spec fn have_no_room(plan: Plan, mics: Set<Mic>) -> Bool {
+  every mic in mics, khz: MicKhz { not is_free(plan, mic, khz) }
+}
+
 fn Move.apply(self, take plan: Plan) -> Plan {
   proved require plan.mics.has(@mic)
   claim @leads(old plan, result)
@@ -231,10 +238,12 @@ fn Stage.waiting(self) -> List<Mic> {
   @plan.mics.filter(mic => @plan.rules.may_move(mic) and @blame.count(mic.name) > 0)
 }
 
-fn Stage.next_move(self) -> Move? {
+fn Stage.next_move(self, edit no_room: Set<Mic>) -> Move? {
+  proved require have_no_room(@plan, no_room)
+  claim have_no_room(@plan, no_room)
   claim if result is some(move) { @calls_for(move) } else { @is_last() }
 
-  @next_spare() else @next_pick()
+  @next_spare() else @next_pick(edit no_room)
 }
 
 fn Stage.next_spare(self) -> Move? {
@@ -257,7 +266,10 @@ fn Stage.next_spare(self) -> Move? {
   none
 }
 
-fn Stage.next_pick(self) -> Move? {
+// Searching for room is slow, so this skips those that are known to have none, and notes any more.
+fn Stage.next_pick(self, edit no_room: Set<Mic>) -> Move? {
+  proved require have_no_room(@plan, no_room)
+  claim have_no_room(@plan, no_room)
   claim if result is some(move) {
     move.spare_of is none and @picks(move)
   } else {
@@ -267,10 +279,14 @@ fn Stage.next_pick(self) -> Move? {
   queue = @waiting().sorted_by(mic => (-@blame.count(mic.name), mic.name[..]))
   for i, mic in queue {
     invariant every tried in queue[..i], khz: MicKhz { not is_free(@plan, tried, khz) }
+    invariant have_no_room(@plan, no_room)
 
+    if no_room.has(mic) { continue }
     if room.nearest_free(@plan, mic) is some(to) {
       return Move { mic, to, clears: @blame.count(mic.name) }
     }
+
+    no_room.add(mic)
   }
 
   none
