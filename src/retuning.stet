@@ -1,4 +1,5 @@
 // Moves microphones out of their clashes, one at a time, and takes their spares along.
+import ./clash { Clash }
 import ./dial { is_no_worse }
 import ./frequency { MicKhz }
 import ./plan { Mic, Plan }
@@ -151,9 +152,7 @@ pub fn Retuning.of(start: Plan) -> Retuning {
     invariant keeps_every_name(start, stage.plan)
     invariant have_no_room(stage.plan, no_room)
 
-    // A move can only make room for those that can be on with its microphone.
-    no_room.retain(mic => not stage.plan.rules.can_meet(mic, move.mic))
-    stage = stage.after(move)
+    stage = stage.after(move, edit no_room)
     moves.push(move)
     spec stages = stages + [stage]
   }
@@ -222,14 +221,41 @@ fn Stage.first(take plan: Plan) -> Stage {
   Stage { blame: Blame(plan), plan, last_move: none }
 }
 
-fn Stage.after(take self, move: Move) -> Stage {
-  proved require @has_its_blame(), @calls_for(move)
+fn Stage.after(take self, move: Move, edit no_room: Set<Mic>) -> Stage {
+  proved require @has_its_blame(), @calls_for(move), have_no_room(@plan, no_room)
+  claim have_no_room(result.plan, no_room)
   claim move.leads(old @plan, result.plan) and result.has_its_blame() and result.last_move == move
+
+  spec before = @plan
 
   // No move creates a clash, so only those that it clears have to be found.
   var blame = take @blame
   if move.clears > 0 { blame.clear(@plan, move.mic) }
-  Stage { plan: move.apply(take @plan), blame, last_move: move }
+
+  plan = move.apply(take @plan)
+  no_room.retain(mic => not plan.rules.can_meet(mic, move.mic))
+  prove every mic in no_room, khz: MicKhz { not is_free(plan, mic, khz) } by {
+    a_move_makes_room_only_for_those_it_meets(before, move, plan, mic, khz)
+  }
+
+  Stage { plan, blame, last_move: move }
+}
+
+proof fn a_move_makes_room_only_for_those_it_meets(
+  before: Plan,
+  move: Move,
+  after: Plan,
+  mic: Mic,
+  khz: MicKhz,
+) {
+  require before.mics.has(move.mic), move.leads(before, after)
+  require not before.rules.can_meet(mic, move.mic)
+  claim if is_free(after, mic, khz) { is_free(before, mic, khz) }
+
+  spec moved = Mic { ..mic, khz }
+  prove every clash: Clash {
+    if room.would_be_part_of(before, moved, clash) { room.would_be_part_of(after, moved, clash) }
+  }
 }
 
 fn Stage.waiting(self) -> List<Mic> {

@@ -147,10 +147,27 @@ pub fn Blame.clear(edit self, plan: Plan, mic: Mic) {
       (@counts.get(name) else 0) == times_blamed(@clashes, name) - times_blamed(cleared[..i], name)
     }
 
-    for other in clash.mics() { @counts.get_or_insert(other.name, 0) -= 1 }
+    remove_blame(edit @counts, clash.mics())
+  }
+
+  prove every name: Text {
+    times_blamed(@clashes.filter(clash => not blames(clash, mic.name)), name)
+      == times_blamed(@clashes, name) - times_blamed(cleared, name)
+  } by {
+    prove is_permutation(@clashes, @clashes.filter(clash => not blames(clash, mic.name)) + cleared)
   }
 
   @clashes = proof_only(@clashes.filter(clash => not blames(clash, mic.name)))
+}
+
+fn remove_blame(edit blame: Map<Text, Int>, mics: [Mic]) {
+  proved require mics.all_distinct(mic => mic.name)
+  claim every name: Text {
+    (blame.get(name) else 0)
+      == ((old blame).get(name) else 0) - Int(mics.any(mic => mic.name == name))
+  }
+
+  for mic in mics { blame.get_or_insert(mic.name, 0) -= 1 }
 }
 
 // Only those that can be on with a microphone share its clashes, so the rest aren't searched.
