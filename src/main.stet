@@ -220,6 +220,10 @@ fn compare(files: [cli.File]) -> u8 {
 }
 
 fn main() -> u8 {
+  // Any code but 101 means that all that was printed has been written.
+  claim after Console.print(_) returned _ { Stdout.flush called }
+  claim if result != 101 { last Stdout.flush returned :done }
+
   command = cli.read<Command>("micclash") catch e { return cli.report(e) }
   match command {
     :check(file, options) => check(file, options) catch e { e.report() }

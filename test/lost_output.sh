@@ -49,3 +49,12 @@ for command in check retune; do
   expect_code 141
   [ ! -s err ]
 done
+
+# The disk may also fill up at any point of a report. The limit is in blocks of 512 bytes.
+"$PROGRAM" check long.plan > whole || [ $? = 1 ]
+last_block=$((($(wc -c < whole) - 1) / 512))
+for blocks in 1 16 128 $((last_block / 2)) "$last_block"; do
+  for command in check retune; do
+    (ulimit -f "$blocks"; expect_lost "$command" long.plan > part 2> log) || { cat log; exit 1; }
+  done
+done
