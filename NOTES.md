@@ -25,6 +25,7 @@ None.
 14. A microphone goes with another only if one `never-together` line lists both by their own names.
 15. Two microphones that begin as each other's spares either end on one frequency or get one
     `Split pair` line, never both. No others get one.
+16. An exit code of 0 or 1 means that the whole report was written.
 
 ## Other rules
 - A clearance is from 1 kHz to 3,000 GHz. One of 0 is refused, since it would pass a direct hit. A

@@ -33,7 +33,8 @@ micclash.foreign beside the program.
 
 Each command exits with 0 if every plan is clean, 1 if any has a clash, and 2 for a wrong command
 line, a plan that can't be read or saved, or a missing micclash.foreign. `retune` goes by the new
-plan. Output that can't be written gives 101, or 141 for a closed pipe.
+plan. If any of a report can't be written, the command says so on standard error and exits with 101
+instead, or quietly with 141 for a closed pipe. A plan that was already saved stays saved.
 
 Checking 200 scattered microphones that are all on together takes about a second, and 600 about 40.
 A plan with more clashes takes longer. 600 that take turns in acts of ten take under a second.
@@ -217,6 +218,8 @@ tested.
 - `retune` ends with the report of the retuned plan, and gives 0 if that's clean, and otherwise 1.
   If it stops with an error instead, it has printed nothing on standard output. It writes no file
   without `--save`.
+- The program exits with a command's own code just when the runtime reports that all of its output
+  was written. Otherwise it gives 141 if that reports a closed pipe, and else 101.
 
 ## What's only tested
 - Reading the command line and the file, and splitting the file into lines, words and comments.
@@ -230,10 +233,12 @@ tested.
 - That an unknown name, a second tuning for a name or a label used twice is refused, and which line
   a refusal names.
 - That microphones within the limit are accepted, and that a clearance needn't be within it.
-- The printed text, and that `main` passes on a command's exit code. All that `check` prints for a
-  generated plan is compared with a slow model's report, and so are the lines that `retune` adds.
-  That covers the order of a microphone's bands and of those with no room. `compare`'s closing line
-  is tried on generated mixes of sample plans.
+- The printed text, and that `run` passes on a command's exit code to `main`. All that `check`
+  prints for a generated plan is compared with a slow model's report, and so are the lines that
+  `retune` adds. That covers the order of a microphone's bands and of those with no room.
+  `compare`'s closing line is tried on generated mixes of sample plans.
+- That the runtime notices lost output, and the message for it. The built program is run on a full
+  disk, on one that fills up partway, and with its output or its pipe closed.
 - That two spares stay together if they have the same tuning, and no group, lock or other
   `never-together` line.
 - That `--save` writes the file, or else stops with an error. That it keeps every other byte, never

@@ -37,6 +37,8 @@ RetuneOptions is cli.Cli { save as "--save FILE" }
 const exit_clean: u8 = 0
 const exit_clashes: u8 = 1
 const exit_bad_input: u8 = 2
+const exit_lost_output: u8 = 101
+const exit_closed_pipe: u8 = 141
 
 data BadInput { message: Text }
 
@@ -219,15 +221,30 @@ fn compare(files: [cli.File]) -> u8 {
   if unread > 0 { exit_bad_input } else if has_clashes { exit_clashes } else { exit_clean }
 }
 
-fn main() -> u8 {
-  // Any code but 101 means that all that was printed has been written.
-  claim after Console.print(_) returned _ { Stdout.flush called }
-  claim if result != 101 { last Stdout.flush returned :done }
-
+fn run() -> u8 {
   command = cli.read<Command>("micclash") catch e { return cli.report(e) }
   match command {
     :check(file, options) => check(file, options) catch e { e.report() }
     :compare(files) => compare(files)
     :retune(file, options) => retune(file, options) catch e { e.report() }
+  }
+}
+
+fn main() -> u8 {
+  // Any code but 101, or 141 for a closed pipe, means that all that was printed has been written.
+  claim after Console.print(_) returned _ { Stdout.flush called }
+  claim if result != 101 and result != 141 { last Stdout.flush returned :done }
+  claim (result == 141) == (Stdout.flush returned :failed(:closed))
+
+  // If it has, the code is the command's own.
+  claim not (Stdout.flush returned :done) or (last run returned code and result == code)
+
+  code = run()
+
+  // This also fails if any earlier output was lost.
+  match Stdout.flush() {
+    :done => code
+    :failed(:closed) => exit_closed_pipe
+    :failed(_) => io.report(exit_lost_output, "The program couldn't write its standard output.")
   }
 }

@@ -27,6 +27,7 @@ expect_lost() {
 for command in check compare retune; do
   expect_lost "$command" clean.plan > /dev/full
   expect_lost "$command" clash.plan > /dev/full
+  expect_lost "$command" clash.plan >&-
 done
 
 expect_lost compare missing.plan clash.plan > /dev/full
@@ -49,6 +50,16 @@ for command in check retune; do
   expect_code 141
   [ ! -s err ]
 done
+
+# It's the same for a short report, if SIGPIPE is ignored as it is under some service managers.
+(
+  trap '' PIPE
+  while echo filler 2> /dev/null; do :; done
+  "$PROGRAM" check clash.plan 2> err || echo $? > short_code
+) | true
+code=$(cat short_code)
+expect_code 141
+[ ! -s err ]
 
 # The disk may also fill up at any point of a report. The limit is in blocks of 512 bytes.
 "$PROGRAM" check long.plan > whole || [ $? = 1 ]
