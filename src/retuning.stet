@@ -150,7 +150,6 @@ pub fn Retuning.of(start: Plan) -> Retuning {
   while stage.next_move(edit no_room) is some(move) {
     invariant follow(stages, start, moves) and identical(stages[moves.size], stage)
     invariant keeps_every_name(start, stage.plan)
-    invariant have_no_room(stage.plan, no_room)
 
     stage = stage.after(move, edit no_room)
     moves.push(move)
@@ -180,13 +179,11 @@ fn split_pairs(start: Plan, end: Plan) -> List<SplitPair> {
 
   var split = List<SplitPair>()
   for i, first in after {
-    invariant split.strictly_sorted((one, other) => one.is_before(other))
     invariant every pair: SplitPair {
       split.has(pair) == (is_split(start, end, pair) and after[..i].has(pair.first))
     }
 
     for j in i + 1..after.size {
-      invariant split.strictly_sorted((one, other) => one.is_before(other))
       invariant every pair: SplitPair {
         spec is_done =
           after[..i].has(pair.first) or (pair.first == first and after[..j].has(pair.second))
