@@ -123,6 +123,18 @@ pub fn Clash.mics(self) -> List<Mic> {
   }
 }
 
+// This spares a search the copies that `mics` makes.
+pub fn Clash.has_mic(self, mic: Mic) -> Bool {
+  claim result == @mics().has(mic)
+
+  @victim == mic or match @signal {
+    :carrier(a) => a == mic
+    :pair(_, a, b) => a == mic or b == mic
+    :triple(_, a, b, c) => a == mic or b == mic or c == mic
+    :blocked(_, _) => false
+  }
+}
+
 pub spec fn Signal.comes_from(self, mics: [Mic]) -> Bool {
   match self {
     :carrier(a) => mics.has(a)

@@ -141,13 +141,27 @@ pub fn Blame.clear(edit self, plan: Plan, mic: Mic) {
   proved require @is_for(plan), plan.mics.has(mic)
   claim @clashes == (old @clashes).filter(clash => not blames(clash, mic.name))
 
-  cleared = clashes_with(plan, mic)
-  for i, clash in cleared {
-    invariant every name: Text {
-      (@counts.get(name) else 0) == times_blamed(@clashes, name) - times_blamed(cleared[..i], name)
+  // Only those that can be on with it share its clashes, so the rest aren't searched.
+  near = plan.around(mic)
+  spec var cleared: List<Clash> = []
+  for i, victim in near.mics {
+    invariant every clash: Clash {
+      spec is_done = is_clash_of(near, clash) and near.mics[..i].has(clash.victim)
+      cleared.count_of(clash) == Int(is_done and blames(clash, mic.name))
     }
 
-    remove_blame(edit @counts, clash.mics())
+    invariant every name: Text {
+      (@counts.get(name) else 0) == times_blamed(@clashes, name) - times_blamed(cleared, name)
+    }
+
+    var found = search.clashes_on(near, victim)
+    found.retain(clash => clash.has_mic(mic))
+    remove_clashes(edit @counts, found)
+    spec cleared = cleared + found
+  }
+
+  prove every clash: Clash {
+    cleared.count_of(clash) == Int(is_clash_of(plan, clash) and blames(clash, mic.name))
   }
 
   prove every name: Text {
@@ -160,6 +174,15 @@ pub fn Blame.clear(edit self, plan: Plan, mic: Mic) {
   @clashes = proof_only(@clashes.filter(clash => not blames(clash, mic.name)))
 }
 
+fn remove_clashes(edit blame: Map<Text, Int>, clashes: [Clash]) {
+  proved require every clash in clashes { clash.mics().all_distinct(mic => mic.name) }
+  claim every name: Text {
+    (blame.get(name) else 0) == ((old blame).get(name) else 0) - times_blamed(clashes, name)
+  }
+
+  for clash in clashes { remove_blame(edit blame, clash.mics()) }
+}
+
 fn remove_blame(edit blame: Map<Text, Int>, mics: [Mic]) {
   proved require mics.all_distinct(mic => mic.name)
   claim every name: Text {
@@ -168,25 +191,4 @@ fn remove_blame(edit blame: Map<Text, Int>, mics: [Mic]) {
   }
 
   for mic in mics { blame.get_or_insert(mic.name, 0) -= 1 }
-}
-
-// Only those that can be on with a microphone share its clashes, so the rest aren't searched.
-fn clashes_with(plan: Plan, mic: Mic) -> List<Clash> {
-  proved require plan.mics.has(mic)
-  claim every clash: Clash {
-    result.count_of(clash) == Int(is_clash_of(plan, clash) and blames(clash, mic.name))
-  }
-
-  near = plan.around(mic)
-  var found = List<Clash>()
-  for i, victim in near.mics {
-    invariant every clash: Clash {
-      spec is_done = is_clash_of(near, clash) and near.mics[..i].has(clash.victim)
-      found.count_of(clash) == Int(is_done and blames(clash, mic.name))
-    }
-
-    found.append(search.clashes_on(near, victim).filter(clash => clash.mics().has(mic)))
-  }
-
-  found
 }
