@@ -39,7 +39,7 @@ None.
   lands on A. The spacing clearance alone says how near two microphones may be, even if the pair or
   triple clearance is wider.
 - A group that no `never-together` line names is accepted, as a label. Its microphones are taken to
-  be on with everyone, so a misspelling there can only add clashes.
+  be on with everyone that they aren't kept from by name.
 - The checker in legacy/ is the old checker, and there's no other source. It uses 100 kHz bins, is
   given the plan's spacing and pair clearances, and knows nothing of groups.
 - A mix that comes to exactly 0 kHz isn't a signal.

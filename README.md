@@ -39,8 +39,8 @@ instead, or quietly with 141 for a closed pipe. A plan that was already saved st
 Checking 200 scattered microphones that are all on together takes about a second, and 600 about 40.
 A plan with more clashes takes longer. 600 that take turns in acts of ten take under a second.
 Retuning 40 scattered microphones with 5,000 frequencies each takes under two seconds, and 200 that
-have no room about 50. The whole plan is checked again after each move that clears a clash, so
-retuning 600 in acts of ten can take two minutes.
+have no room about 50. A move only costs a new search of those that can be on with its microphone,
+so retuning 600 in acts of ten takes about a second, or two beside a cast of 80 that has no room.
 
 ## A plan
 
@@ -63,13 +63,17 @@ retuning 600 in acts of ten can take two minutes.
 
 A `mic` has a one-word name, a frequency in MHz or kHz, and perhaps a group. `never-together` lists
 groups or microphones of which no two are ever on at once. All others are taken to be on together.
+Any word will do for a group, so a misspelled one is accepted as a label. Its microphone then
+escapes the lock of the group that was meant, as well as its tuning and its `never-together` lines.
 
 A microphone has to be from 25 to 7000 MHz, both included, in whichever unit it's written. A plan
 with one outside that is refused, which catches a slip such as 608 kHz for 608 MHz. A wrong digit,
-or a wrong unit on a clearance, can't be told from a right one.
+or a wrong unit on a clearance, can't be told from a right one. The verdict doesn't repeat the
+clearances, so a clean one gives no sign of such a slip.
 
 A plan with a NUL byte is refused, even if that's in a comment, since a bad copy may have zeroed a
-stretch of the file.
+stretch of the file. But nothing marks a plan's end, so one that's cut short is read as a smaller
+plan if what's left is valid. The only sign may be the number of microphones in the verdict.
 
 `tuning` names a microphone or a group. It can tune to the low end, and to each whole number of
 steps above that, up to and including the high end. A microphone's own line outranks its group's,
@@ -103,8 +107,9 @@ the lower on a tie, and its spares follow. This repeats until none can move. `re
 moves, any split pairs, then `No room for` any that may move and are still part of a clash, and then
 all that `check` would print for the new plan.
 
-Retuning can miss a clean plan, or one with fewer moves. It moves one microphone at a time, never
-undoes a move, and never moves one that's in no clash to make room for another.
+Retuning can miss a clean plan, or one with fewer moves, so `No room for` doesn't mean that there's
+none. It moves one microphone at a time, never undoes a move, and never moves one that's in no clash
+to make room for another.
 
 `--save FILE` writes the new plan, clean or not. It's the old file byte for byte, except for each
 moved microphone's number and unit. If FILE already exists or can't be written, `retune` reports its
@@ -248,7 +253,8 @@ tested.
   and has no say in the exact verdict.
 - Speed. These run with a limit on processor time: checking tours of 600 microphones whose acts
   share channels, retuning 40 scattered microphones with and without spares, and retuning a tour of
-  600 in which each has 59 spares and only one act has clashes.
+  600 in which each has 59 spares and only one act has clashes. So do tours of 600 in which every
+  microphone has to move, with and without a cast that has no room.
 
 ## What's checked at run time
 Overflow and indexes are guarded where the compiler hasn't ruled them out, so such a slip would stop
