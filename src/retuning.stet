@@ -230,6 +230,8 @@ fn Stage.after(take self, move: Move, edit no_room: Set<Mic>) -> Stage {
   if move.clears > 0 { blame.clear(@plan, move.mic) }
 
   plan = move.apply(take @plan)
+
+  // Those that can be on with the microphone may have room now.
   no_room.retain(mic => not plan.rules.can_meet(mic, move.mic))
   prove every mic in no_room, khz: MicKhz { not is_free(plan, mic, khz) } by {
     a_move_makes_room_only_for_those_it_meets(before, move, plan, mic, khz)

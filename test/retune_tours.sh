@@ -6,8 +6,8 @@ set -eu
 ulimit -t 15
 
 # Prints a plan of $1 acts with $2 microphones each, all of which TV has pushed off their channels.
-# $3 is how they're kept apart: by one line, or by a line for each two acts. There may also be a cast
-# of $4, which is scattered above the TV and is kept apart from the acts in the same way.
+# $3 is how they're kept apart: by one line, or by a line for each two acts. There may also be a
+# cast of $4, which is scattered above the TV and is kept apart from the acts in the same way.
 tour() {
   awk -v acts="$1" -v size="$2" -v apart="$3" -v cast="${4:-0}" 'BEGIN {
     print "clearance spacing 300 kHz\nclearance pair 100 kHz\nclearance triple 50 kHz"
