@@ -258,12 +258,13 @@ test "every command refuses a microphone that's off its tuning" with scenarios {
   })
 }
 
+const unknown_line =
+  "a line has to begin with clearance, mic, never-together, tuning, locked or blocked"
+
 test "the message for an unknown line names every word that may begin one" with scenarios {
   with_tool(() => {
     write_plan("p", ["lock a"])
-    expect run_command("check p") == refused(
-      "p:1: a line has to begin with clearance, mic, never-together, tuning, locked or blocked"
-    )
+    expect run_command("check p") == refused("p:1: {unknown_line}")
   })
 }
 
@@ -914,5 +915,115 @@ test "two that only became spares during retuning aren't a pair to split" with s
       "move spare from 606.300 to 606.700 MHz, which clears 1",
       "Clean: no clashes among 3 microphones.",
     ])
+  })
+}
+
+test "--without may name a microphone twice, and the rest are still checked" with scenarios {
+  with_tool(() => {
+    write_plan("show.plan", [
+      "mic lead 606.000 MHz",
+      "mic guitar 607.000 MHz",
+      "mic bass 609.000 MHz",
+      "mic keys 610.025 MHz",
+      "mic host 606.100 MHz",
+      "mic sax 608.000 MHz",
+    ])
+
+    expect run_command("check show.plan --without host --without sax --without host")
+      == printed(1, [
+        "triple: 607.000 (guitar) + 609.000 (bass) - 610.025 (keys) = 605.975 MHz, "
+          + "25 kHz from lead at 606.000 MHz (needs 50 kHz)",
+        "triple: 606.000 (lead) + 610.025 (keys) - 609.000 (bass) = 607.025 MHz, "
+          + "25 kHz from guitar at 607.000 MHz (needs 50 kHz)",
+        "triple: 606.000 (lead) + 610.025 (keys) - 607.000 (guitar) = 609.025 MHz, "
+          + "25 kHz from bass at 609.000 MHz (needs 50 kHz)",
+        "triple: 607.000 (guitar) + 609.000 (bass) - 606.000 (lead) = 610.000 MHz, "
+          + "25 kHz from keys at 610.025 MHz (needs 50 kHz)",
+        "Not clean: 4 clashes (4 triple) among 4 microphones.",
+        "Best removal: any one of bass, guitar, keys, lead, which clears 4 of 4.",
+      ])
+  })
+}
+
+test "compare gives examples only for a plan that the old check wrongly passed" with scenarios {
+  with_tool(() => {
+    write_plan("acts.plan", [
+      "mic lead 606.000 MHz headliner",
+      "mic singer 606.000 MHz support",
+      "never-together support headliner",
+    ])
+
+    write_plan("close.plan", ["mic lead 606.000 MHz", "mic host 606.100 MHz"])
+    write_plan("rounded.plan", ["mic lead 606.049 MHz", "mic host 606.250 MHz"])
+    expect run_command("compare acts.plan close.plan rounded.plan") == printed(1, [
+      "acts.plan: clean, though the old check rejected it",
+      "close.plan: not clean, as the old check said",
+      "  1 clash (1 spacing). Best removal: any one of host, lead, which clears 1 of 1.",
+      "rounded.plan: WRONGLY CALLED CLEAN by the old check",
+      "  1 clash (1 spacing). Best removal: any one of host, lead, which clears 1 of 1.",
+      "  Hidden by its rounding, such as:",
+      "    spacing: lead at 606.049 MHz, 201 kHz from host at 606.250 MHz (needs 300 kHz)",
+      "The old check wrongly called 1 of 3 plans clean: rounded.plan",
+    ])
+  })
+}
+
+test "a rare line break in a comment is reported before an earlier mistake" with scenarios {
+  with_tool(() => {
+    write_file(
+      "show.plan",
+      "{usual_clearances}mike lead 606 MHz\n# note\u{2028}mic host 606.1 MHz\n",
+    )
+    expect run_command("check show.plan")
+      == refused("show.plan:5: the line has a control character in it")
+  })
+}
+
+test "a NUL in a comment is reported after an earlier mistake" with scenarios {
+  with_tool(() => {
+    write_file("show.plan", "{usual_clearances}mike lead 606 MHz\n# note\u{0}mic host 606.1 MHz\n")
+    expect run_command("check show.plan") == refused("show.plan:4: {unknown_line}")
+  })
+}
+
+test "a never-together line's names are checked before locks and tunings" with scenarios {
+  with_tool(() => {
+    tuned = "mic lead 606.010 MHz\ntuning lead 606 MHz to 614 MHz step 25 kHz\n"
+    write_file("show.plan", "{usual_clearances}{tuned}locked hots\nnever-together lead spaer\n")
+    expect run_command("check show.plan")
+      == refused("show.plan:7: there's no microphone or group named spaer")
+  })
+}
+
+test "a group with a microphone's name is reported before an unknown name" with scenarios {
+  with_tool(() => {
+    mics = "mic lead 606 MHz\nmic host 608 MHz lead\n"
+    write_file("show.plan", "{usual_clearances}never-together lead spaer\n{mics}")
+    expect run_command("check show.plan")
+      == refused("show.plan:6: lead is the name of both a group and a microphone")
+  })
+}
+
+test "a misspelled group escapes its lock, and --save rewrites just the amount" with scenarios {
+  with_tool(() => {
+    lines = """
+      mic lead\t6.06e2 mhz headlner # was 606 MHz
+      mic bass 610 MHz headliner
+      mic host +606100 KHZ
+      tuning lead 606 MHz to 614 MHz step 25 kHz
+      locked headliner
+      """
+    text = "{usual_clearances}{lines}\n".replace("\n", "\r\n")
+    write_file("show.plan", text)
+    expect run_command("retune show.plan --save new.plan") == printed(0, [
+      "move lead from 606.000 to 606.400 MHz, which clears 1",
+      "Clean: no clashes among 3 microphones.",
+    ])
+
+    expect read_file("new.plan") == text.replace("6.06e2 mhz", "606.400 MHz")
+
+    // --without takes a microphone's name, and not a group's.
+    expect run_command("check new.plan --without headliner")
+      == refused("new.plan: there's no microphone named headliner")
   })
 }

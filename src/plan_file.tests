@@ -51,6 +51,43 @@ test "a mistake on an earlier line is reported before a NUL, in a comment or not
   expect refusal("mike\n{damaged}") == (1, :unknown_line)
 }
 
+// One of each kind of mistake, in the order in which they're reported.
+const mistakes: List<(Text, Problem)> = [
+  ("# note\u{2028}", :unprintable),
+  ("mike", :unknown_line),
+  ("mic odd 31 MHz Zoe\u{308}", :look_alike("Zoe\u{308}", 1)),
+  ("", :missing_clearance("spacing")),
+  ("mic same 32 MHz same", :group_named_as_mic("same")),
+  ("never-together nobody noone", :unknown_name("nobody")),
+  ("locked stranger", :unknown_name("stranger")),
+  ("mic off 33 MHz\ntuning off 34 MHz to 35 MHz step 1 kHz", :off_tuning("off", 33_000)),
+]
+
+test "of two kinds of mistake, the same one is reported whichever is on the earlier line" {
+  for index, (line, problem) in mistakes {
+    for (other_line, other_problem) in mistakes[index + 1..] {
+      is_missing = [problem, other_problem].has(:missing_clearance("spacing"))
+      start = "mic Zoë 30 MHz\n{if is_missing { "" } else { clearances }}"
+      expect parse("{start}{line}\n{other_line}") fails InvalidPlan { problem, .. }
+      expect parse("{start}{other_line}\n{line}") fails InvalidPlan { problem, .. }
+    }
+  }
+}
+
+test "the names on never-together lines are checked one at a time, from the first" {
+  mic = "mic a 600 MHz band"
+  expect refusal("{mic}\nnever-together a b band") == (2, :apart_from_own_group("a", "band"))
+  expect refusal("{mic}\nnever-together b a band") == (2, :unknown_name("b"))
+  expect refusal("{mic}\nnever-together a band\nnever-together a b")
+    == (2, :apart_from_own_group("a", "band"))
+}
+
+test "of the unknown names on tuning and locked lines, the first is reported" {
+  tuning = "tuning a 606 MHz to 614 MHz step 25 kHz"
+  expect refusal("{tuning}\nlocked b c") == (1, :unknown_name("a"))
+  expect refusal("locked b c\n{tuning}") == (1, :unknown_name("b"))
+}
+
 test "a comment can have any character but a NUL or a line break" (drawn: Char) {
   char = each(drawn, '\u{1}', '\u{1b}', '\u{7f}')
   if char is '\u{0}' | '\n'..='\r' | '\u{85}' | '\u{2028}' | '\u{2029}' { return }
