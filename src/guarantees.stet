@@ -1,6 +1,7 @@
 // The rules in NOTES.md, as claims about the functions that the commands call.
 part retuning_guarantees, spare_guarantees
 
+import ./blame { blames, times_blamed }
 import ./clash { Clash, Kind, Signal, Term }
 import ./frequency { MicKhz }
 import ./plan { Band, Mic, Plan, Rules, Tuning }
@@ -8,8 +9,8 @@ import ./plan_file { from_words }
 import ./plan_format
 import ./retuning { Move, Retuning, SplitPair, Stage, follow }
 import ./room { is_free, would_be_part_of }
-import ./search { clashes_on }
-import ./verdict { Verdict, blames, is_clash_of, times_blamed }
+import ./search { clashes_on, is_clash_of }
+import ./verdict { Verdict }
 
 // Is this name the microphone's own, or its group's?
 spec fn answers_to(mic: Mic, name: Text) -> Bool { mic.name == name or mic.group == name }
@@ -76,10 +77,10 @@ fn cleared_by(plan: Plan, name: Str) -> Int {
 }
 
 proof fn a_removal_clears_its_blame(plan: Plan, name: Text) {
-  claim cleared_by(plan, name) == times_blamed(Verdict.of(plan).clashes, name)
+  claim cleared_by(plan, name) == times_blamed(Verdict.of(plan).blame.clashes, name)
 
-  spec kept = Verdict.of(plan).clashes.filter(clash => not blames(clash, name))
-  spec left = Verdict.of(plan.without(name)).clashes
+  spec kept = Verdict.of(plan).blame.clashes.filter(clash => not blames(clash, name))
+  spec left = Verdict.of(plan.without(name)).blame.clashes
   prove every clash: Clash { left.count_of(clash) == kept.count_of(clash) } by {
     a_removal_clears_its_own_clashes_and_creates_none(plan, name, clash)
   }
@@ -118,23 +119,23 @@ spec fn agree(one: Verdict, other: Verdict) -> Bool {
 
 proof fn alike_plans_have_the_same_clashes(one: Plan, other: Plan) {
   require are_alike(one, other)
-  claim is_permutation(Verdict.of(one).clashes, Verdict.of(other).clashes)
+  claim is_permutation(Verdict.of(one).blame.clashes, Verdict.of(other).blame.clashes)
 
   prove every clash: Clash { is_clash_of(one, clash) == is_clash_of(other, clash) }
 }
 
 proof fn same_clashes_same_verdict(one: Verdict, other: Verdict) {
-  require is_permutation(one.clashes, other.clashes)
+  require is_permutation(one.blame.clashes, other.blame.clashes)
   claim agree(one, other)
   claim one.best_removal() == other.best_removal()
 
   prove every name: Text {
-    times_blamed(one.clashes, name) == times_blamed(other.clashes, name)
+    times_blamed(one.blame.clashes, name) == times_blamed(other.blame.clashes, name)
   }
 
   if one.best_removal() is some(a) and other.best_removal() is some(b) {
-    prove times_blamed(one.clashes, a.names[0]) == a.clears
-    prove times_blamed(other.clashes, b.names[0]) == b.clears
+    prove times_blamed(one.blame.clashes, a.names[0]) == a.clears
+    prove times_blamed(other.blame.clashes, b.names[0]) == b.clears
     prove every name in a.names { b.names.has(name) }
     prove every name in b.names { a.names.has(name) }
     same_members_sorted(a.names, b.names, (x, y) => x < y)

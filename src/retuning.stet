@@ -1,10 +1,10 @@
 // Moves microphones out of their clashes, one at a time, and takes their spares along.
+import ./blame { Blame, times_blamed }
 import ./clash { Clash }
 import ./dial { is_no_worse }
 import ./frequency { MicKhz }
 import ./plan { Mic, Plan }
 import ./room { is_free }
-import ./verdict { Blame, times_blamed }
 
 // The microphones are as they were before they moved. One that was picked itself has no `spare_of`.
 pub data Move { mic: Mic, to: MicKhz, clears: Int, spare_of: Mic? = none }
@@ -215,7 +215,7 @@ fn Move.apply(self, take plan: Plan) -> Plan {
 fn Stage.first(take plan: Plan) -> Stage {
   claim identical(result.plan, old plan) and result.has_its_blame() and result.last_move is none
 
-  Stage { blame: Blame(plan), plan, last_move: none }
+  Stage { blame: Blame.of(plan), plan, last_move: none }
 }
 
 fn Stage.after(take self, move: Move, edit no_room: Set<Mic>) -> Stage {

@@ -42,10 +42,10 @@ proof fn losing_a_microphones_clashes(before: Stage, after: Plan, name: Text) {
   claim Verdict.of(before.plan).clash_count - Verdict.of(after).clash_count
     == times_blamed(before.blame.clashes, name)
 
-  prove is_permutation(Verdict.of(before.plan).clashes, before.blame.clashes)
+  prove is_permutation(Verdict.of(before.plan).blame.clashes, before.blame.clashes)
 
   spec kept = before.blame.clashes.filter(clash => not blames(clash, name))
-  prove is_permutation(Verdict.of(after).clashes, kept)
+  prove is_permutation(Verdict.of(after).blame.clashes, kept)
 }
 
 proof fn the_rules_never_change(stages: [Stage], start: Plan, moves: [Move], index: Int) {

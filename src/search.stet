@@ -6,6 +6,10 @@ pub spec fn lands_on(plan: Plan, victim: Mic, clash: Clash) -> Bool {
   clash.victim == victim and clash.signal.comes_from(plan.mics) and clash.breaks(plan.rules)
 }
 
+pub spec fn is_clash_of(plan: Plan, clash: Clash) -> Bool {
+  plan.mics.has(clash.victim) and lands_on(plan, clash.victim, clash)
+}
+
 // Returns each clash that lands on the victim, once. Those of bands come last, in order of label.
 pub fn clashes_on(plan: Plan, victim: Mic) -> List<Clash> {
   // Nothing is missed, and nothing is made up.

@@ -43,7 +43,7 @@ test "shuffling a plan's lines changes nothing" (drawn: Show, seed: u32) {
   rng.shuffle(edit lines)
   (shuffled, verdict) = (verdict_of(lines), verdict_of(show.lines()))
   expect shuffled.clash_count == verdict.clash_count
-  expect shuffled.findings == verdict.findings and shuffled.blame == verdict.blame
+  expect shuffled.findings == verdict.findings and shuffled.blame.counts == verdict.blame.counts
 }
 
 test "a kind's example is its closest clash" (drawn: Show, seed: u32) {
