@@ -4,12 +4,15 @@ part retuning_guarantees, spare_guarantees
 import ./blame { blames, times_blamed }
 import ./clash { Clash, Kind, Signal, Term }
 import ./frequency { MicKhz }
+import ./move { Move }
 import ./plan { Band, Mic, Plan, Rules, Tuning }
 import ./plan_file { from_words }
 import ./plan_format
-import ./retuning { Move, Retuning, SplitPair, Stage, follow }
+import ./retuning { Retuning, follow }
 import ./room { is_free, would_be_part_of }
 import ./search { clashes_on, is_clash_of }
+import ./split_pairs { SplitPair }
+import ./stage { Stage }
 import ./verdict { Verdict }
 
 // Is this name the microphone's own, or its group's?

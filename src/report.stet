@@ -69,7 +69,7 @@ pub fn retuning_lines(retuning: Retuning) -> List<Text> {
     lines.push("Split pair: {place_text(pair.first)}, and {place_text(pair.second)}.")
   }
 
-  if not retuning.stuck.is_empty() { lines.push("No room for {retuning.stuck.join(", ")}.") }
+  if not retuning.no_room.is_empty() { lines.push("No room for {retuning.no_room.join(", ")}.") }
   lines
 }
 

@@ -28,7 +28,7 @@ test "the same goes for 300 roomy tours, which have several moves, and some no r
 
   retunings = tours.map(tour => Retuning.of(plan_of(tour.lines())))
   expect retunings.any(retuning => retuning.moves.size >= 3)
-  expect retunings.any(retuning => retuning.moves.size >= 1 and retuning.stuck.size >= 1)
+  expect retunings.any(retuning => retuning.moves.size >= 1 and retuning.no_room.size >= 1)
 }
 
 test "and for 300 tours with spares, of which some go, some clear nothing and some stay" {
@@ -81,5 +81,5 @@ test "shuffling a plan's lines never changes the moves" (drawn: Show, seed: u32)
   var lines = tour.lines(), rng = random.new(seed)
   rng.shuffle(edit lines)
   (shuffled, retuning) = (Retuning.of(plan_of(lines)), Retuning.of(plan_of(tour.lines())))
-  expect shuffled.moves == retuning.moves and shuffled.stuck == retuning.stuck
+  expect shuffled.moves == retuning.moves and shuffled.no_room == retuning.no_room
 }

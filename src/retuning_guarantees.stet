@@ -34,7 +34,6 @@ proof fn a_move_keeps_just_the_other_clashes(before: Plan, move: Move, after: Pl
 }
 
 proof fn losing_a_microphones_clashes(before: Stage, after: Plan, name: Text) {
-  require before.has_its_blame()
   require every clash: Clash {
     is_clash_of(after, clash) == (is_clash_of(before.plan, clash) and not blames(clash, name))
   }
@@ -185,7 +184,7 @@ spec fn retune_alike(one: Plan, other: Plan) -> Bool {
 }
 
 proof fn alike_stages_have_the_same_blame(one: Stage, other: Stage) {
-  require are_alike(one.plan, other.plan), one.has_its_blame(), other.has_its_blame()
+  require are_alike(one.plan, other.plan)
   claim every mic: Mic { one.blame_of(mic) == other.blame_of(mic) }
 
   prove every clash: Clash {
@@ -206,7 +205,7 @@ proof fn alike_plans_have_the_same_room(one: Plan, other: Plan, mic: Mic, khz: M
 }
 
 proof fn alike_stages_have_the_same_choices(one: Stage, other: Stage, move: Move) {
-  require retune_alike(one.plan, other.plan), one.has_its_blame(), other.has_its_blame()
+  require retune_alike(one.plan, other.plan)
   require one.last_move == other.last_move
   claim one.can_move(move.mic, move.to) == other.can_move(move.mic, move.to)
   claim one.can_go_along(move.mic) == other.can_go_along(move.mic)
@@ -217,7 +216,7 @@ proof fn alike_stages_have_the_same_choices(one: Stage, other: Stage, move: Move
 }
 
 proof fn alike_stages_call_for_one_move(one: Stage, other: Stage, move: Move, other_move: Move) {
-  require retune_alike(one.plan, other.plan), one.has_its_blame(), other.has_its_blame()
+  require retune_alike(one.plan, other.plan)
   require one.last_move == other.last_move, one.calls_for(move), other.calls_for(other_move)
   claim move == other_move
 

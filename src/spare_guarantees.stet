@@ -60,7 +60,7 @@ proof fn since_the_pick(stages: [Stage], start: Plan, moves: [Move], index: Int)
 }
 
 proof fn a_pick_goes_somewhere_else(stage: Stage, move: Move) {
-  require stage.has_its_blame(), stage.can_move(move.mic, move.to)
+  require stage.can_move(move.mic, move.to)
   claim move.to != move.mic.khz
 
   if stage.blame.clashes.first_where(clash => blames(clash, move.mic.name)) is some(clash) {
