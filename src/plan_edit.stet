@@ -1,7 +1,7 @@
 // Writes moves into a plan's text, and leaves every other byte as it was.
 import ./frequency { as_mhz }
 import ./move { Move }
-import ./plan_file { plain_text, words_before_comment }
+import ./plan_text { plain_text, words_before_comment }
 
 pub fn with_moves(text: Str, moves: [Move]) -> Text {
   plain = plain_text(text)
