@@ -10,12 +10,12 @@ data NameUse { line_number: Int, name: Text }
 type Draft {
   clearances: Map<Text, Khz> = Map(),
   mics: Map<Text, MicLine> = Map(),
+  groups: Set<Text> = Set(),
   never_together: List<NeverTogetherLine> = [],
   blocked: Set<Band> = Set(),
   tunings: Map<Text, Tuning> = Map(),
   locked: Set<Text> = Set(),
-  // The names on tuning and locked lines.
-  uses: List<NameUse> = [],
+  tuned_or_locked: List<NameUse> = [],
 }
   claim every name, line in @mics { line.mic.name == name }
   claim every line in @never_together { line.names.all_distinct(name => name) }
@@ -166,6 +166,7 @@ fn Draft.add_mic(edit self, line_number: Int, words: [Str]) {
   }
 
   if @mics.has(mic.name) { fail Problem.repeated_name(mic.name) }
+  if mic.group is some(group) { @groups.add(group) }
   @mics[mic.name] = MicLine { line_number, mic }
 }
 
@@ -195,7 +196,7 @@ fn Draft.add_tuning(edit self, line_number: Int, words: [Str]) {
 
   range = read_range(low, low_unit, high, high_unit)
   @tunings[name] = Tuning { range, step: read_amount(step, step_unit) }
-  @uses.push(NameUse { line_number, name })
+  @tuned_or_locked.push(NameUse { line_number, name })
 }
 
 fn Draft.add_locked(edit self, line_number: Int, words: [Str]) {
@@ -203,7 +204,7 @@ fn Draft.add_locked(edit self, line_number: Int, words: [Str]) {
 
   for name in words {
     @locked.add(name)
-    @uses.push(NameUse { line_number, name })
+    @tuned_or_locked.push(NameUse { line_number, name })
   }
 }
 

@@ -1,5 +1,5 @@
 // Reads a saved plan. README.md describes the format. The lines may come in any order.
-part plan_draft
+part plan_draft, plan_checks
 
 import unicode
 import ./frequency { Khz, MicKhz, Range }
@@ -10,11 +10,6 @@ import ./plan_format {
 }
 import ./plan_problem { InvalidPlan, Problem }
 import ./plan_text { plain_text, words_before_comment }
-
-spec fn has_pair(never_with: Map<Text, Set<Text>>, one: Text, other: Text) -> Bool {
-  (never_with.get(one) is some(names) and names.has(other))
-    or (never_with.get(other) is some(others) and others.has(one))
-}
 
 pub fn parse(text: Str) -> Plan {
   plain = plain_text(text)
@@ -93,69 +88,36 @@ pub fn from_words(lines: [List<Str>]) -> Plan {
     lines.any(words => puts_mic_outside_limit(words))
   }
 
+  // Only the first mistake is reported, so the order of these steps decides which a user sees.
   draft = Draft.of(lines)
   draft.check_spellings()
-  clearances = Clearances {
-    spacing: draft.clearance("spacing"),
-    pair: draft.clearance("pair"),
-    triple: draft.clearance("triple"),
-  }
-
-  rules = Rules {
-    clearances,
-    never_with: draft.never_with(),
-    blocked: draft.blocked,
-    tunings: draft.tunings,
-    locked: draft.locked,
-  }
-
-  draft.check_uses()
+  draft.check_clearances()
+  draft.check_groups()
+  draft.check_never_together_names()
+  draft.check_tuned_and_locked_names()
+  rules = draft.rules()
   draft.check_tunings(rules)
+
   Plan(draft.mics.map((_, line) => line.mic), rules)
 }
 
-fn Draft.clearance(self, kind: Str) -> Khz {
-  @clearances.get(kind)
-    else fail InvalidPlan { line_number: none, problem: :missing_clearance(kind) }
-}
-
-// Names are compared exactly, so a group that was typed in two ways would quietly be two groups.
-fn Draft.check_spellings(self) {
-  var first_uses = Map<Text, (Text, Int)>()
-  for _, line in @mics {
-    for name in [line.mic.name, line.mic.group else line.mic.name] {
-      (first, other_line) = first_uses.get_or_insert(as_seen(name), (name, line.line_number))
-      if name != first {
-        fail InvalidPlan { line_number: line.line_number, problem: :look_alike(name, other_line) }
-      }
-    }
+fn Draft.rules(self) -> Rules {
+  Rules {
+    clearances: Clearances {
+      spacing: @clearances["spacing"],
+      pair: @clearances["pair"],
+      triple: @clearances["triple"],
+    },
+    never_with: @never_with(),
+    blocked: @blocked,
+    tunings: @tunings,
+    locked: @locked,
   }
-}
-
-fn as_seen(name: Str) -> Text {
-  unicode.nfc(unicode.split_where(name, char => unicode.is_default_ignorable(char)).join(""))
-}
-
-fn Draft.groups(self) -> Set<Text> {
-  var groups = Set<Text>()
-  for _, line in @mics {
-    group = line.mic.group else continue
-    if @mics.has(group) {
-      fail InvalidPlan { line_number: line.line_number, problem: :group_named_as_mic(group) }
-    }
-
-    groups.add(group)
-  }
-
-  groups
 }
 
 fn Draft.never_with(self) -> Map<Text, Set<Text>> {
-  claim if succeeds {
-    every one: Text, other: Text { has_pair(result, one, other) == @keeps_apart(one, other) }
-  }
+  claim every one: Text, other: Text { has_pair(result, one, other) == @keeps_apart(one, other) }
 
-  groups = @groups()
   var never_with = Map<Text, Set<Text>>()
   for done, line in @never_together {
     invariant every one: Text, other: Text {
@@ -170,10 +132,6 @@ fn Draft.never_with(self) -> Map<Text, Set<Text>> {
         has_pair(never_with, one, other) == (has_pair(earlier, one, other) or is_new)
       }
 
-      @check_name(name, line.names, groups) catch problem {
-        fail InvalidPlan { line_number: line.line_number, problem }
-      }
-
       never_with.get_or_insert(name, Set()).extend(line.names[..index])
     }
   }
@@ -181,28 +139,7 @@ fn Draft.never_with(self) -> Map<Text, Set<Text>> {
   never_with
 }
 
-// Checks one of the names on a never-together line.
-fn Draft.check_name(self, name: Str, names: [Text], groups: Set<Text>) {
-  if groups.has(name) { return }
-  line = @mics.get(name) else fail Problem.unknown_name(name)
-  if line.mic.group is some(group) and names.has(group) {
-    fail Problem.apart_from_own_group(name, group)
-  }
-}
-
-fn Draft.check_uses(self) {
-  groups = @groups()
-  for use in @uses {
-    if not @mics.has(use.name) and not groups.has(use.name) {
-      fail InvalidPlan { line_number: use.line_number, problem: :unknown_name(use.name) }
-    }
-  }
-}
-
-fn Draft.check_tunings(self, rules: Rules) {
-  for name, line in @mics {
-    if rules.tuning_of(line.mic) is some(tuning) and not tuning.has(line.mic.khz) {
-      fail InvalidPlan { line_number: line.line_number, problem: :off_tuning(name, line.mic.khz) }
-    }
-  }
+spec fn has_pair(never_with: Map<Text, Set<Text>>, one: Text, other: Text) -> Bool {
+  (never_with.get(one) is some(names) and names.has(other))
+    or (never_with.get(other) is some(others) and others.has(one))
 }
