@@ -9,29 +9,30 @@ import ./plan_format {
   puts_mic_outside_limit,
 }
 import ./plan_problem { InvalidPlan, Problem }
-import ./plan_text { plain_text, words_before_comment }
+import ./plan_text { may_hide_a_line, plain_text, words_before_comment }
 
+// Only the first mistake is reported. Damage is looked for first, and `from_words` does the rest.
 pub fn parse(text: Str) -> Plan {
   plain = plain_text(text)
   lines = plain.lines()
-  if lines.find_where(line => may_hide_a_line(line)) is some(index) {
-    fail InvalidPlan { line_number: index + 1, problem: :unprintable }
+  words = lines.map(line => words_before_comment(line))
+  check_for_damage(lines, words)
+  from_words(words)
+}
+
+// Refuses a plan that may have lost a line end, since a comment could then hide a microphone.
+fn check_for_damage(lines: [Str], words: [List<Str>]) {
+  // A rare line break is reported before any other mistake, wherever it is.
+  if lines.find_where(line => may_hide_a_line(line)) is some(index) { fail damage_on(index + 1) }
+
+  // A bad copy leaves NULs. A mistake in an earlier line comes first, so those are read.
+  if lines.find_where(line => line.has(0)) is some(index) {
+    _ = Draft.of(words[..index])
+    fail damage_on(index + 1)
   }
-
-  from_words(lines.map(line => words_to_read(line)))
 }
 
-// A NUL is a sign of damage that may have wiped out a line end. So a comment that has one isn't
-// skipped, and is refused like any other words with a control character.
-fn words_to_read(line: Str) -> List<Str> {
-  if line.has(0) { line.words().list() } else { words_before_comment(line) }
-}
-
-// Only some editors show these as line breaks, so it's unclear where a comment that has one ends.
-fn may_hide_a_line(line: Str) -> Bool {
-  line.cut('#').1 is some(rest)
-    and rest.chars.any(char => char is '\u{b}' | '\u{c}' | '\u{85}' | '\u{2028}' | '\u{2029}')
-}
+fn damage_on(line_number: Int) -> InvalidPlan { InvalidPlan { line_number, problem: :unprintable } }
 
 // Makes a plan from the words of each line.
 pub fn from_words(lines: [List<Str>]) -> Plan {
@@ -88,7 +89,7 @@ pub fn from_words(lines: [List<Str>]) -> Plan {
     lines.any(words => puts_mic_outside_limit(words))
   }
 
-  // Only the first mistake is reported, so the order of these steps decides which a user sees.
+  // Of several mistakes, the one that's reported is found by the earliest of these steps.
   draft = Draft.of(lines)
   draft.check_spellings()
   draft.check_clearances()
