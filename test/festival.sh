@@ -1,27 +1,19 @@
 #!/bin/sh
 # Runs the built program on a festival of 200 microphones, which has about 100,000 clashes.
 set -eu
+. "$(dirname "$0")/helpers.sh"
 
-awk 'BEGIN {
-  print "clearance spacing 300 kHz\nclearance pair 100 kHz\nclearance triple 50 kHz"
-  print "never-together act0 act1"
-  seed = 1
-  for (i = 0; i < 200; i++) {
-    seed = (seed * 75 + 74) % 65537
-    print "mic act" i % 5 "-" i, 470000 + 5 * (seed % 45000), "kHz", "act" i % 5
-  }
-}' > festival.plan
+{
+  clearances
+  echo "never-together act0 act1"
+  awk -v seed=1 "$plan_functions"'BEGIN {
+    for (i = 0; i < 200; i++) {
+      print "mic act" i % 5 "-" i, 470000 + 5 * random_below(45000), "kHz", "act" i % 5
+    }
+  }'
+} > festival.plan
 
-# Runs the program, which has to find clashes.
-has_clashes() {
-  code=0
-  "$PROGRAM" "$@" || code=$?
-  [ "$code" = 1 ]
-}
-
-count_clashes() { grep -cE '^(spacing|pair|triple): ' "$1"; }
-
-has_clashes check festival.plan > listed
+expect_exit 1 check festival.plan > listed
 total=$(count_clashes listed)
 [ "$total" -gt 50000 ]
 
@@ -42,16 +34,16 @@ tr -d . < listed | awk '/^(pair|triple): / {
 
 # The order of the plan's lines changes nothing in the report.
 sort -r festival.plan > reordered.plan
-has_clashes check reordered.plan > reordered
+expect_exit 1 check reordered.plan > reordered
 cmp listed reordered
 
 # The best removal clears as many as it says, and leaves just the clashes that it had no part in.
 best=$(tail -n 1 listed | grep -o 'act[0-9]-[0-9]*' | head -n 1)
 clears=$(tail -n 1 listed | sed 's/.* clears \(.*\) of .*/\1/' | tr -d ,)
-has_clashes check festival.plan --without "$best" > fewer
+expect_exit 1 check festival.plan --without "$best" > fewer
 [ "$(count_clashes fewer)" = $((total - clears)) ]
 grep needs listed | grep -vw -- "$best" > expected
 grep needs fewer | cmp - expected
 
-has_clashes compare festival.plan > compared
+expect_exit 1 compare festival.plan > compared
 grep -q 'not clean, as the old check said' compared
