@@ -1,11 +1,10 @@
 import ./frequency { MicKhz }
-
-const clearances = Clearances { spacing: 300, pair: 100, triple: 50 }
+import ./samples { usual_clearances }
 
 fn mic(name: Str, khz: MicKhz) -> Mic { Mic { name, khz } }
 
 fn hits(signal: Signal, khz: MicKhz) -> Bool {
-  Clash { signal, victim: mic("victim", khz) }.breaks(Rules { clearances })
+  Clash { signal, victim: mic("victim", khz) }.breaks(Rules { clearances: usual_clearances })
 }
 
 test "each mix has the frequency that its name says" {
@@ -36,6 +35,6 @@ test "keeping any two of a triple's four microphones apart clears it" {
   clash = Clash { signal, victim: mic("d", 604_000) }
   one: Text = each("a", "b", "c", "d")
   other: Text = each("a", "b", "c", "d")
-  rules = Rules { clearances, never_with: Map.of_pairs([(one, Set.of([other]))]) }
+  rules = Rules { clearances: usual_clearances, never_with: Map.of_pairs([(one, Set.of([other]))]) }
   expect clash.breaks(rules) == (one == other)
 }

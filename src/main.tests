@@ -3,16 +3,16 @@ import server/scenarios {
   CommandResult, check_all_or_nothing, check_concurrent, main_host, read_file, run_command,
   write_file,
 }
-import ./model { PackNumber, Show, full_show, summary_lines }
+import ./model { PackNumber, Show, full_show, pack_name, summary_lines }
+import ./plan { Clearances }
+import ./samples { clearance_lines, usual_clearances }
 import ./tour_model { Tour, roomy_tour, tour_with_spares }
 
 fn with_tool(scene: fn()) { scenarios.run(main, autostart: false, scene) }
 
-const usual_clearances =
-  "clearance spacing 300 kHz\nclearance pair 100 kHz\nclearance triple 50 kHz\n"
-
-fn write_plan(name: Str, lines: [Str]) {
-  write_file(name, "{lines.join("\n")}\n{usual_clearances}")
+// The clearances are lines 1 to 3, so the first of these lines is line 4.
+fn write_plan(name: Str, lines: [Str], clearances: Clearances = usual_clearances) {
+  write_file(name, "{clearance_lines(clearances)}{lines.join("\n")}\n")
 }
 
 fn printed(exit_code: u8, lines: [Str]) -> CommandResult {
@@ -79,7 +79,7 @@ test "check prints the model's report, with any microphones left out" (
   summary = summary_lines(hits, kept)
   with_tool(() => {
     write_file("p", show.text())
-    run = run_command("check p" + without.map(pack => " --without m{pack}").join(""))
+    run = run_command("check p" + without.map(pack => " --without {pack_name(pack)}").join(""))
     expect run.exit_code == if hits.is_empty() { 0 } else { 1 }
     expect run.stderr == ""
 
@@ -89,7 +89,7 @@ test "check prints the model's report, with any microphones left out" (
 
     by_frequency = hits.sorted_by(hit => (show.khz(hit.victim), hit.victim))
     expect lines[..hits.size].map(line => victim_of(line))
-      == by_frequency.map(hit => "m{hit.victim}")
+      == by_frequency.map(hit => pack_name(hit.victim))
 
     // A microphone's clashes with bands follow its others, in order of label.
     for index, hit in hits.sorted_by(hit => (show.khz(hit.victim), hit.victim, hit.block)) {
@@ -129,8 +129,8 @@ test "higher orders and harmonics don't count" with scenarios {
 test "a stray isn't counted against one of its own sources" with scenarios {
   with_tool(() => {
     write_plan("octave", ["mic a 471 MHz", "mic b 942 MHz"])
-    clearances = "clearance spacing 300 kHz\nclearance pair 400 kHz\nclearance triple 50 kHz"
-    write_file("near", "{clearances}\nmic a 600 MHz\nmic b 600.350 MHz")
+    wide_pair = Clearances { ..usual_clearances, pair: 400 }
+    write_plan("near", ["mic a 600 MHz", "mic b 600.350 MHz"], wide_pair)
     for name in ["octave", "near"] {
       expect run_command("check {name}") == printed(0, ["Clean: no clashes among 2 microphones."])
     }
@@ -141,7 +141,7 @@ test "a plan that can't be read gets no verdict" with scenarios {
   with_tool(() => {
     write_plan("twice", ["mic a 600 MHz", "mic a 601 MHz"])
     write_file("empty", "")
-    expect run_command("check twice") == refused("twice:2: a is listed twice")
+    expect run_command("check twice") == refused("twice:5: a is listed twice")
     expect run_command("check empty")
       == refused("empty: there's no line like: clearance spacing 100 kHz")
     expect run_command("check missing") == refused("missing: no such file or folder")
@@ -152,7 +152,7 @@ test "a plan that can't be read gets no verdict" with scenarios {
 test "every command refuses a plan with a NUL in a comment" with scenarios {
   with_tool(() => {
     damaged = "# note{"\u{0}".repeat(10)}mic b 606.1 MHz"
-    write_file("show.plan", "{usual_clearances}mic a 606 MHz\n{damaged}\n")
+    write_plan("show.plan", ["mic a 606 MHz", damaged])
     refusal = refused("show.plan:5: the line has a control character in it")
     expect run_command("check show.plan") == refusal
     expect run_command("retune show.plan --save new.plan") == refusal
@@ -168,11 +168,8 @@ const limit = "but a microphone has to be from 25 to 7000 MHz"
 
 test "a plan with a slipped unit gets no verdict" with scenarios {
   with_tool(() => {
-    write_file(
-      "show.plan",
-      "{usual_clearances}mic lead 606 MHz\nmic guitar 607 MHz\nmic bass 608 kHz\n",
-    )
-    write_file("good.plan", "{usual_clearances}mic lead 606 MHz\nmic guitar 607 MHz\n")
+    write_plan("show.plan", ["mic lead 606 MHz", "mic guitar 607 MHz", "mic bass 608 kHz"])
+    write_plan("good.plan", ["mic lead 606 MHz", "mic guitar 607 MHz"])
     refusal = refused("show.plan:6: bass is at 608 kHz, {limit}")
     expect run_command("check show.plan") == refusal
     expect run_command("compare show.plan good.plan") == CommandResult {
@@ -185,8 +182,11 @@ test "a plan with a slipped unit gets no verdict" with scenarios {
 
 test "leaving out the microphone whose unit has slipped doesn't help" with scenarios {
   with_tool(() => {
-    mics = "mic bass 608080 MHz band\nmic lead 606000 kHz\nmic guitar 607040 kHz\n"
-    write_file("show.plan", "{usual_clearances}{mics}")
+    write_plan("show.plan", [
+      "mic bass 608080 MHz band",
+      "mic lead 606000 kHz",
+      "mic guitar 607040 kHz",
+    ])
     expect run_command("check show.plan --without bass")
       == refused("show.plan:4: bass is at 608080 MHz, {limit}")
   })
@@ -194,9 +194,9 @@ test "leaving out the microphone whose unit has slipped doesn't help" with scena
 
 test "a microphone can be at 25 or 7000 MHz, and not a kilohertz beyond" with scenarios {
   with_tool(() => {
-    write_file("edges.plan", "{usual_clearances}mic low 25000 kHz\nmic high 7000 MHz\n")
-    write_file("low.plan", "{usual_clearances}mic low 24.999 MHz\n")
-    write_file("high.plan", "{usual_clearances}mic high 7000001 kHz\n")
+    write_plan("edges.plan", ["mic low 25000 kHz", "mic high 7000 MHz"])
+    write_plan("low.plan", ["mic low 24.999 MHz"])
+    write_plan("high.plan", ["mic high 7000001 kHz"])
     expect run_command("check edges.plan") == printed(0, ["Clean: no clashes among 2 microphones."])
     expect run_command("check low.plan") == refused("low.plan:4: low is at 24.999 MHz, {limit}")
     expect run_command("check high.plan") == refused("high.plan:4: high is at 7000001 kHz, {limit}")
@@ -205,8 +205,8 @@ test "a microphone can be at 25 or 7000 MHz, and not a kilohertz beyond" with sc
 
 test "a stray counts even where no microphone can be" with scenarios {
   with_tool(() => {
-    clearances = "clearance spacing 1 kHz\nclearance pair 100 kHz\nclearance triple 1 kHz"
-    write_file("stray.plan", "{clearances}\nmic a 25 MHz\nmic b 600 MHz\nmic c 624.950 MHz\n")
+    clearances = Clearances { spacing: 1, pair: 100, triple: 1 }
+    write_plan("stray.plan", ["mic a 25 MHz", "mic b 600 MHz", "mic c 624.950 MHz"], clearances)
     expect run_command("check stray.plan") == printed(1, [
       "pair: 624.950 (c) - 600.000 (b) = 24.950 MHz, 50 kHz from a at 25.000 MHz (needs 100 kHz)",
       "pair: 624.950 (c) - 25.000 (a) = 599.950 MHz, 50 kHz from b at 600.000 MHz (needs 100 kHz)",
@@ -245,8 +245,12 @@ test "a microphone has one clash with each band that it's in or too near" with s
 
 test "every command refuses a microphone that's off its tuning" with scenarios {
   with_tool(() => {
-    mics = "mic lead 606 MHz band\nmic guitar 607 MHz band\nmic bass 608.010 MHz band\n"
-    write_file("show.plan", "{usual_clearances}{mics}tuning band 606 MHz to 614 MHz step 25 kHz\n")
+    write_plan("show.plan", [
+      "mic lead 606 MHz band",
+      "mic guitar 607 MHz band",
+      "mic bass 608.010 MHz band",
+      "tuning band 606 MHz to 614 MHz step 25 kHz",
+    ])
     refusal = refused("show.plan:6: bass can't tune to 608.010 MHz")
     expect run_command("check show.plan") == refusal
     expect run_command("check show.plan --without bass") == refusal
@@ -264,7 +268,7 @@ const unknown_line =
 test "the message for an unknown line names every word that may begin one" with scenarios {
   with_tool(() => {
     write_plan("p", ["lock a"])
-    expect run_command("check p") == refused("p:1: {unknown_line}")
+    expect run_command("check p") == refused("p:4: {unknown_line}")
   })
 }
 
@@ -446,8 +450,8 @@ test "retune comes back to a microphone once another has made room" with scenari
 
 test "--save writes a plan that isn't clean yet, and never replaces a file" with scenarios {
   with_tool(() => {
-    text = "{usual_clearances}{crowded}\n"
-    write_file("show.plan", text)
+    write_plan("show.plan", [crowded])
+    text = read_file("show.plan") else panic("the plan was just written")
     expect run_command("retune show.plan --save new.plan")
       == printed(1, crowded_moves + crowded_report)
     for name in ["show.plan", "new.plan"] {
@@ -970,10 +974,7 @@ test "compare gives examples only for a plan that the old check wrongly passed" 
 
 test "a rare line break in a comment is reported before an earlier mistake" with scenarios {
   with_tool(() => {
-    write_file(
-      "show.plan",
-      "{usual_clearances}mike lead 606 MHz\n# note\u{2028}mic host 606.1 MHz\n",
-    )
+    write_plan("show.plan", ["mike lead 606 MHz", "# note\u{2028}mic host 606.1 MHz"])
     expect run_command("check show.plan")
       == refused("show.plan:5: the line has a control character in it")
   })
@@ -981,15 +982,19 @@ test "a rare line break in a comment is reported before an earlier mistake" with
 
 test "a NUL in a comment is reported after an earlier mistake" with scenarios {
   with_tool(() => {
-    write_file("show.plan", "{usual_clearances}mike lead 606 MHz\n# note\u{0}mic host 606.1 MHz\n")
+    write_plan("show.plan", ["mike lead 606 MHz", "# note\u{0}mic host 606.1 MHz"])
     expect run_command("check show.plan") == refused("show.plan:4: {unknown_line}")
   })
 }
 
 test "a never-together line's names are checked before locks and tunings" with scenarios {
   with_tool(() => {
-    tuned = "mic lead 606.010 MHz\ntuning lead 606 MHz to 614 MHz step 25 kHz\n"
-    write_file("show.plan", "{usual_clearances}{tuned}locked hots\nnever-together lead spaer\n")
+    write_plan("show.plan", [
+      "mic lead 606.010 MHz",
+      "tuning lead 606 MHz to 614 MHz step 25 kHz",
+      "locked hots",
+      "never-together lead spaer",
+    ])
     expect run_command("check show.plan")
       == refused("show.plan:7: there's no microphone or group named spaer")
   })
@@ -997,8 +1002,11 @@ test "a never-together line's names are checked before locks and tunings" with s
 
 test "a group with a microphone's name is reported before an unknown name" with scenarios {
   with_tool(() => {
-    mics = "mic lead 606 MHz\nmic host 608 MHz lead\n"
-    write_file("show.plan", "{usual_clearances}never-together lead spaer\n{mics}")
+    write_plan("show.plan", [
+      "never-together lead spaer",
+      "mic lead 606 MHz",
+      "mic host 608 MHz lead",
+    ])
     expect run_command("check show.plan")
       == refused("show.plan:6: lead is the name of both a group and a microphone")
   })
@@ -1013,7 +1021,7 @@ test "a misspelled group escapes its lock, and --save rewrites just the amount" 
       tuning lead 606 MHz to 614 MHz step 25 kHz
       locked headliner
       """
-    text = "{usual_clearances}{lines}\n".replace("\n", "\r\n")
+    text = "{clearance_lines()}{lines}\n".replace("\n", "\r\n")
     write_file("show.plan", text)
     expect run_command("retune show.plan --save new.plan") == printed(0, [
       "move lead from 606.000 to 606.400 MHz, which clears 1",

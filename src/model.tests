@@ -89,9 +89,16 @@ pub fn full_shows() -> List<Show> {
   shows.flat_map(show => Fit.all.map(fit => Show { ..show, fit }))
 }
 
+// In a show's plan, pack N is named mN.
+pub fn pack_name(pack: Int) -> Text { "m{pack}" }
+
+pub fn pack_number(name: Str) -> Int {
+  name.strip_prefix("m")?.to_int() else panic("{name} isn't a pack's name")
+}
+
 pub fn Name.word(self) -> Text {
   match self {
-    :pack(number) => "m{number}"
+    :pack(number) => pack_name(number)
     :act(act) => act.name
   }
 }
@@ -127,7 +134,7 @@ fn Show.never_together(self) -> List<List<Name>> {
   lines
 }
 
-// Returns the show as the lines of a plan, in which pack N is named mN and block N is labeled tvN.
+// Returns the show as the lines of a plan, in which block N is labeled tvN.
 pub fn Show.lines(self) -> List<Text> {
   var lines: List<Text> = [
     "clearance spacing {@clearance(1)} kHz",
@@ -137,7 +144,7 @@ pub fn Show.lines(self) -> List<Text> {
 
   for index, pack in @packs {
     group = if pack.act == :everyone { "" } else { pack.act.name }
-    lines.push("mic m{index} {@khz(index)} kHz {group}")
+    lines.push("mic {pack_name(index)} {@khz(index)} kHz {group}")
   }
 
   for block in reverse 0..@blocks.size {
@@ -228,7 +235,7 @@ pub fn mhz(khz: Int) -> Text { "{khz / 1000}.{(khz % 1000).zero_pad(3)}" }
 // The line that a report should have for this hit.
 pub fn Show.hit_line(self, hit: Hit) -> Text {
   victim_khz = @khz(hit.victim)
-  victim = "m{hit.victim} at {mhz(victim_khz)} MHz"
+  victim = "{pack_name(hit.victim)} at {mhz(victim_khz)} MHz"
   if hit.block != no_block {
     (low, high) = @ends(hit.block)
     band = "tv{hit.block} at {mhz(low)} to {mhz(high)} MHz"
@@ -244,10 +251,15 @@ pub fn Show.hit_line(self, hit: Hit) -> Text {
   terms = sources.map(pack => {
     factor = hit.factors[pack]
     sign = if factor > 0 { "+" } else { "-" }
-    "{sign} {if factor.abs() == 2 { "2 x " } else { "" }}{mhz(@khz(pack))} (m{pack})"
+    "{sign} {if factor.abs() == 2 { "2 x " } else { "" }}{mhz(@khz(pack))} ({pack_name(pack)})"
   })
 
-  signal = if sources is [only] { "m{only} at" } else { "{terms.join(" ").trim_prefix("+ ")} =" }
+  signal = if sources is [only] {
+    "{pack_name(only)} at"
+  } else {
+    "{terms.join(" ").trim_prefix("+ ")} ="
+  }
+
   landing = "{(stray - victim_khz).abs()} kHz from {victim}"
   clearance = @clearance(sources.size)
   "{hit.kind()}: {signal} {mhz(stray)} MHz, {landing} (needs {clearance} kHz)"
@@ -262,7 +274,7 @@ pub fn summary_lines(hits: [Hit], packs: [Int]) -> List<Text> {
     .filter(kind => hits.any(hit => hit.kind() == kind))
     .map(kind => "{hits.count(hit => hit.kind() == kind).with_commas()} {kind}")
   most = packs.map(pack => hits.count(hit => hit.blames(pack))).max() else panic("hits have packs")
-  best = packs.filter(pack => hits.count(hit => hit.blames(pack)) == most).map(pack => "m{pack}")
+  best = packs.filter(pack => hits.count(hit => hit.blames(pack)) == most).map(pack_name)
   choice = if best is [only] { only } else { "any one of {best.join(", ")}" }
   [
     "Not clean: {hits.size.with_noun("clash", "clashes")} ({counts.join(", ")}) {among}",

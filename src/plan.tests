@@ -1,9 +1,9 @@
-const clearances = Clearances { spacing: 300, pair: 100, triple: 50 }
+import ./samples { usual_clearances }
 
 fn mic(name: Str, group: Text? = none) -> Mic { Mic { name, khz: 600_000, group } }
 
 fn keeping_apart(one: Text, other: Text) -> Rules {
-  Rules { clearances, never_with: Map.of_pairs([(one, Set.of([other]))]) }
+  Rules { clearances: usual_clearances, never_with: Map.of_pairs([(one, Set.of([other]))]) }
 }
 
 test "two microphones are kept apart by either one's name or group" {
@@ -32,7 +32,10 @@ test "spares are on exactly one frequency, and are kept apart by their own names
 }
 
 test "a plan is in order of frequency and then name, and a microphone can be left out" {
-  plan = Plan([mic("b"), mic("a"), Mic { name: "c", khz: 500_000 }], Rules { clearances })
+  plan = Plan([mic("b"), mic("a"), Mic { name: "c", khz: 500_000 }], Rules {
+    clearances: usual_clearances,
+  })
+
   expect plan.mics.map(mic => mic.name) == ["c", "a", "b"]
   expect plan.without("a").mics.map(mic => mic.name) == ["c", "b"]
 }

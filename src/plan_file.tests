@@ -1,7 +1,8 @@
 import unicode
-import ./model { Name, Pack, Show, full_show, never_together_line }
+import ./model { Name, Pack, Show, full_show, never_together_line, pack_name }
+import ./samples { clearance_lines, usual_clearances }
 
-const clearances = "clearance spacing 300 kHz\nclearance pair 100 kHz\nclearance triple 0.05 MHz\n"
+const clearances = clearance_lines()
 
 // Returns what's wrong with these lines, which are put before the clearances.
 fn refusal(lines: Str) -> (Int?, Problem)? {
@@ -10,11 +11,9 @@ fn refusal(lines: Str) -> (Int?, Problem)? {
 }
 
 test "a plan is read, with its comments, tabs, CR LF and byte-order mark" {
-  plan = parse(
-    "\u{feff}# Leeds\r\n\r\nmic\tVox#1 606.125 MHz band # new\r\n mic Zoë 470000 kHz\n{clearances}"
-  )
-
-  expect plan.rules.clearances == Clearances { spacing: 300, pair: 100, triple: 50 }
+  mics = "mic\tVox#1 606.125 MHz band # new\r\n mic Zoë 470000 kHz\n"
+  plan = parse("\u{feff}# Leeds\r\n\r\n{mics}{clearances.replace("50 kHz", "0.05 MHz")}")
+  expect plan.rules.clearances == usual_clearances
   expect plan.mics
     == [Mic { name: "Zoë", khz: 470_000 }, Mic { name: "Vox#1", khz: 606_125, group: "band" }]
 }
@@ -190,11 +189,11 @@ test "a microphone's amount that's no radio frequency is refused as that" {
 test "changing the unit of any one microphone gets a plan refused" (drawn: Show, seed: u32) {
   show = each(drawn, full_show(seed))
   for pack in 0..show.packs.size {
-    khz = show.khz(pack)
+    (name, khz) = (pack_name(pack), show.khz(pack))
     for (number, unit, slip) in [("{khz}", "kHz", "MHz"), (frequency.as_mhz(khz), "MHz", "kHz")] {
-      (text, mic) = (show.text(), "mic m{pack} {khz} kHz")
-      expect meaning(text.replace(mic, "mic m{pack} {number} {unit}")) is not none
-      expect meaning(text.replace(mic, "mic m{pack} {number} {slip}")) is none
+      (text, mic) = (show.text(), "mic {name} {khz} kHz")
+      expect meaning(text.replace(mic, "mic {name} {number} {unit}")) is not none
+      expect meaning(text.replace(mic, "mic {name} {number} {slip}")) is none
     }
   }
 }

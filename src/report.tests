@@ -1,4 +1,4 @@
-import ./model { Show }
+import ./model { Show, pack_number }
 import ./plan_file
 import ./search
 
@@ -17,8 +17,8 @@ fn work_out(sum: Str, show: Show) -> Int {
     } else if word == "twice" {
       factor *= 2
     } else if word.starts_with("(") {
-      index = word[2..word.size - 1].to_int() else panic("packs are named mN")
-      if show.khz(index) != khz { panic("{word} has the wrong frequency in {sum}") }
+      pack = pack_number(word[1..word.size - 1])
+      if show.khz(pack) != khz { panic("{word} has the wrong frequency in {sum}") }
       total += factor * khz
     } else {
       khz = printed_khz(word)

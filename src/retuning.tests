@@ -1,5 +1,5 @@
 import random
-import ./model { Show }
+import ./model { Show, pack_number }
 import ./plan_file
 import ./report
 import ./tour_model { Tour, roomy_tour, tour_with_spares }
@@ -64,7 +64,7 @@ test "each move clears what it says, creates nothing, and is one that the lines 
   tour = each(roomy_tour(seed), tour_with_spares(seed))
   var show = tour.show
   for move in Retuning.of(plan_of(tour.lines())).moves {
-    pack = move.mic.name[1..].to_int() else panic("packs are named mN")
+    pack = pack_number(move.mic.name)
     expect move.mic.khz == show.khz(pack) and move.to % show.step == 0
     expect tour.channels_for(pack) is some(channels) and channels.has(move.to / show.step)
 

@@ -1,10 +1,16 @@
-import ./model { Channel, Show, full_show }
+import ./model { Channel, Show, full_show, pack_name }
+import ./plan { Clearances }
 import ./plan_file
+import ./samples { clearance_lines }
+
+fn mic_named(plan: Plan, name: Str) -> Mic {
+  plan.mics.first_where(mic => mic.name == name) else panic("there's no {name}")
+}
 
 // Returns true if the pack can stay on this channel, when that's the only one that it can tune to.
 fn is_free_at(show: Show, pack: Int, channel: Channel) -> Bool {
   plan = plan_file.parse(show.text())
-  mic = plan.mics.first_where(mic => mic.name == "m{pack}") else panic("packs are named mN")
+  mic = mic_named(plan, pack_name(pack))
   khz = channel * show.step
   tuning = Tuning { range: Range { low: khz, high: khz }, step: 1 }
   rules = Rules { ..plan.rules, tunings: Map.of_pairs([(mic.name, tuning)]) }
@@ -31,9 +37,9 @@ test "there's room at just the frequencies that are on the tuning and in none of
   full = full_show(seed)
   show = Show { ..full, packs: full.packs[..4] }.with_pack_on(0, 10)
   untuned = plan_file.parse(show.text())
-  tuning = "tuning m0 {10 * show.step} kHz to {50 * show.step} kHz step {2 * show.step} kHz"
-  plan = plan_file.parse("{show.text()}\n{tuning}")
-  mic = plan.mics.first_where(mic => mic.name == "m0") else panic("packs are named mN")
+  range = "{10 * show.step} kHz to {50 * show.step} kHz step {2 * show.step} kHz"
+  plan = plan_file.parse("{show.text()}\ntuning {pack_name(0)} {range}")
+  mic = mic_named(plan, pack_name(0))
   for channel in 1..=60 {
     is_clear = not show.with_pack_on(0, channel).hits().any(hit => hit.blames(0))
     is_on_tuning = 10 <= channel <= 50 and channel % 2 == 0
@@ -43,19 +49,15 @@ test "there's room at just the frequencies that are on the tuning and in none of
 }
 
 // Returns where x would go, if it can tune to any kilohertz.
-fn nearest_for_x(clearances: [Int], mics: Str) -> MicKhz? {
-  var text = "tuning x 25 MHz to 700 MHz step 1 kHz\n{mics}\n"
-  for index, kind in ["spacing", "pair", "triple"] {
-    text.add("clearance {kind} {clearances[index]} kHz\n")
-  }
-
-  plan = plan_file.parse(text)
-  nearest_free(plan, plan.mics.first_where(mic => mic.name == "x") else panic("there's no x"))
+fn nearest_for_x(pair_clearance: Khz, mics: Str) -> MicKhz? {
+  clearances = clearance_lines(Clearances { spacing: 1, pair: pair_clearance, triple: 1 })
+  plan = plan_file.parse("{clearances}tuning x 25 MHz to 700 MHz step 1 kHz\n{mics}")
+  nearest_free(plan, mic_named(plan, "x"))
 }
 
 test "a doubled frequency clears its victim by the fewest whole kilohertz" {
   // 2x - a is 1 kHz below b, and each kilohertz that x goes down adds two to that gap.
   mics = "mic a 600 MHz\nmic x 601 MHz\nmic b 602.001 MHz"
-  expect nearest_for_x([1, each(100, 101), 1], mics) == 600_950
-  expect nearest_for_x([1, 99, 1], mics) == 600_951
+  expect nearest_for_x(each(100, 101), mics) == 600_950
+  expect nearest_for_x(99, mics) == 600_951
 }

@@ -1,15 +1,13 @@
-import ./model { Fit, Hit, Show, full_shows }
+import ./model { Fit, Hit, Show, full_shows, pack_number }
 import ./plan_file
-
-fn number_of(mic: Mic) -> Int { mic.name[1..].to_int() else panic("packs are named mN") }
 
 fn found_hits(show: Show) -> List<Hit> {
   plan = plan_file.parse(show.text())
   var hits = List<Hit>()
   for clash in plan.mics.flat_map(victim => clashes_on(plan, victim)) {
     var factors = List.filled(show.packs.size, 0)
-    for term in clash.signal.terms() { factors[number_of(term.mic)] = term.factor }
-    var hit = Hit { factors, victim: number_of(clash.victim) }
+    for term in clash.signal.terms() { factors[pack_number(term.mic.name)] = term.factor }
+    var hit = Hit { factors, victim: pack_number(clash.victim.name) }
     if clash.signal is :blocked(band, _) {
       hit.block = band.label[2..].to_int() else panic("blocks are labeled tvN")
     }

@@ -1,7 +1,7 @@
 // Generated shows with tunings and locks, and a slow model of retuning them that calls none of the
 // program's code.
 import random
-import ./model { Act, Channel, Name, Show, full_show, mhz }
+import ./model { Act, Channel, Name, Show, full_show, mhz, pack_name }
 
 // A tuning, in channels.
 data Reach { low: Channel, high: Channel, stride: Int }
@@ -115,8 +115,9 @@ fn Tour.split_since(self, start: Tour) -> List<Text> {
   for one in 0..@show.packs.size {
     for other in start.spares_of(one) {
       if other < one or @show.khz(one) == @show.khz(other) { continue }
-      (here, there) = (mhz(@show.khz(one)), mhz(@show.khz(other)))
-      lines.push("Split pair: m{one} is on {here} MHz, and m{other} is on {there} MHz.")
+      here = "{pack_name(one)} is on {mhz(@show.khz(one))} MHz"
+      there = "{pack_name(other)} is on {mhz(@show.khz(other))} MHz"
+      lines.push("Split pair: {here}, and {there}.")
     }
   }
 
@@ -132,18 +133,19 @@ pub fn Tour.retune(edit self) -> List<Text> {
       @waiting().filter_map(pack => (-clashes_of(@show, pack), pack, try @nearest_free(pack)))
     (fewer, pack, channel) = choices.min() else break
     journey = "from {mhz(@show.khz(pack))} to {mhz(channel * @show.step)} MHz"
-    lines.push("move m{pack} {journey}, which clears {-fewer}")
+    lines.push("move {pack_name(pack)} {journey}, which clears {-fewer}")
     spares = @spares_of(pack)
     @show = @show.with_pack_on(pack, channel)
     for spare in spares {
       if not @can_go_to(spare, channel) { continue }
-      lines.push("move m{spare} {journey} with m{pack}, which clears {clashes_of(@show, spare)}")
+      move = "move {pack_name(spare)} {journey} with {pack_name(pack)}"
+      lines.push("{move}, which clears {clashes_of(@show, spare)}")
       @show = @show.with_pack_on(spare, channel)
     }
   }
 
   lines.append(@split_since(start))
-  stuck = @waiting().map(pack => "m{pack}")
+  stuck = @waiting().map(pack_name)
   if not stuck.is_empty() { lines.push("No room for {stuck.join(", ")}.") }
   lines
 }
