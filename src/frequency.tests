@@ -16,4 +16,6 @@ test "only radio frequencies are read" {
   expect read("606", each("", "Hz", "GHz")) is none
 }
 
-test "what's written reads back the same" (khz: Khz) { expect read(as_mhz(khz), "MHz") == khz }
+test "a frequency that's written in MHz reads back the same" (khz: Khz) {
+  expect read(as_mhz(khz), "MHz") == khz
+}

@@ -13,7 +13,7 @@ test "two microphones are kept apart by either one's name or group" {
   expect not rules.can_meet(a, b) and not rules.can_meet(b, a)
 }
 
-test "any others can be on at once" {
+test "two microphones that nothing keeps apart can be on at once" {
   rules = keeping_apart("support", "headliner")
   a = mic("a", "support")
   expect rules.can_meet(a, mic("b", "support"))

@@ -4,7 +4,7 @@ fn moving(names: [Str]) -> List<Move> {
   names.map(name => Move { mic: Mic { name, khz: 606_100 }, to: 607_900, clears: 1 })
 }
 
-test "only the number and the unit change, whatever the line ends, spaces and byte-order marks" {
+test "a move changes only a number and a unit, whatever the line ends, spaces and byte-order marks" {
   start = each("", "\u{feff}", "\u{feff}\u{feff}", "\u{feff} ", "\r\n\n")
   gap = each(" ", "\t", "  \u{c} ")
   end = each("\n", "\r\n", "\r", " \n\r\r\n")
@@ -16,7 +16,7 @@ test "only the number and the unit change, whatever the line ends, spaces and by
   expect with_moves(before, []) == before
 }
 
-test "a name may look like any other word on its line" {
+test "a moved microphone's name may look like any other word on its line" {
   name = each("mic", "606100", "kHz", "m", "Vox#1")
   others = "locked {name} a b c\nblocked {name} 606100 kHz to 606100 kHz\n"
   expect with_moves("{others}mic {name} 606100 kHz", moving([name]))

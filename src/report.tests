@@ -41,7 +41,7 @@ test "the printed arithmetic gives the printed stray and gap" (show: Show) {
   }
 }
 
-test "what's added is written before what's taken away" {
+test "a stray's arithmetic has what's added before what's taken away" {
   a = Mic { name: "a", khz: 174_005 }
   b = Mic { name: "b", khz: 200_000 }
   c = Mic { name: "c", khz: 900_000 }

@@ -21,7 +21,7 @@ test "the moves, the split pairs, those with no room and the new plan are the mo
   expect agrees_with_model(each(Tour.of(drawn, seed), roomy_tour(seed), tour_with_spares(seed)))
 }
 
-test "the same goes for 300 roomy tours, which have several moves, and some no room" {
+test "retuning matches the model on 300 roomy tours, some with several moves or no room" {
   set_time_limit(120s)
   tours = List.filled_by(300, seed => roomy_tour(u32(seed)))
   for tour in tours { expect agrees_with_model(tour) }
@@ -31,7 +31,7 @@ test "the same goes for 300 roomy tours, which have several moves, and some no r
   expect retunings.any(retuning => retuning.moves.size >= 1 and retuning.no_room.size >= 1)
 }
 
-test "and for 300 tours with spares, of which some go, some clear nothing and some stay" {
+test "retuning matches the model on 300 tours whose spares go, clear nothing or stay behind" {
   set_time_limit(120s)
   tours = List.filled_by(300, seed => tour_with_spares(u32(seed)))
   for tour in tours { expect agrees_with_model(tour) }
@@ -40,10 +40,12 @@ test "and for 300 tours with spares, of which some go, some clear nothing and so
   taken = plans.map(plan => Retuning.of(plan).moves.filter(move => move.spare_of is not none))
   expect taken.any(moves => moves.size >= 2)
   expect taken.any(moves => moves.any(move => move.clears == 0))
-  expect plans.any(plan => splits_a_pair(plan))
+  expect plans.any(plan => leaves_a_spare_behind(plan))
+  expect plans.any(plan => not Retuning.of(plan).split.is_empty())
 }
 
-fn splits_a_pair(plan: Plan) -> Bool {
+// Does one of two spares end where it began, while the other doesn't?
+fn leaves_a_spare_behind(plan: Plan) -> Bool {
   end = Retuning.of(plan).plan
   plan.mics.any(a => plan.mics.any(b => {
     plan.rules.are_spares(a, b) and end.mics.has(a) != end.mics.has(b)

@@ -23,11 +23,11 @@ test "the search finds the model's clashes, each once" (drawn: Show) {
   expect found_hits(show) == show.hits()
 }
 
-test "the same goes for full shows" {
+test "the search finds the model's clashes in shows that fill the band" {
   for show in full_shows() { expect found_hits(show) == show.hits() }
 }
 
-test "the largest frequencies and clearances don't overflow" {
+test "the largest frequencies and clearances don't overflow the search" {
   // Three carriers, six of 2A - B and three of A + B - C. The widest clearances also take in three
   // of A + B, six of 2A + B and A + B + C.
   (clearance, count) = each((7000, 12), (3_000_000, 22))

@@ -4,7 +4,7 @@ import ./plan_file
 
 fn verdict_of(lines: [Text]) -> Verdict { Verdict.of(plan_file.parse(lines.join("\n"))) }
 
-test "the counts are the model's" (drawn: Show, seed: u32) {
+test "a verdict's counts are the model's" (drawn: Show, seed: u32) {
   show = each(drawn, full_show(seed))
   verdict = verdict_of(show.lines())
   hits = show.hits()
@@ -37,7 +37,7 @@ test "the best removal is the best of trying each one, and none adds a clash" (
     == cleared.filter(((_, count)) => count == best.clears).map(((name, _)) => name).sorted()
 }
 
-test "shuffling a plan's lines changes nothing" (drawn: Show, seed: u32) {
+test "shuffling a plan's lines never changes the verdict" (drawn: Show, seed: u32) {
   show = each(drawn, full_show(seed))
   var lines = show.lines(), rng = random.new(seed)
   rng.shuffle(edit lines)
