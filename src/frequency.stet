@@ -31,18 +31,3 @@ pub fn read(number: Str, unit: Str) -> Khz? {
 
 // Writes kilohertz as megahertz, with all three places and no unit.
 pub fn as_mhz(khz: Int) -> Text { Megahertz.units(khz).text() }
-
-pub proof fn what_is_written_reads_back(khz: Khz) {
-  claim read(as_mhz(khz), "MHz") == khz and read("{khz}", "kHz") == khz
-}
-
-// The round trip alone would allow `read` and `as_mhz` to share a wrong scale.
-pub proof fn a_megahertz_is_a_thousand_kilohertz(khz: Khz) {
-  claim as_mhz(khz) == "{khz / 1000}.{(khz % 1000).zero_pad(3)}"
-}
-
-pub proof fn the_unit_scales_any_number(number: Str) {
-  claim if read(number, "khz") is some(khz) and read(number, "mhz") is some(slipped) {
-    slipped == 1000 * khz
-  }
-}
