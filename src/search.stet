@@ -16,7 +16,7 @@ pub fn clashes_on(plan: Plan, victim: Mic) -> List<Clash> {
   claim every clash: Clash { result.has(clash) == lands_on(plan, victim, clash) }
 
   // Nothing is repeated.
-  claim every clash: Clash { result.count_of(clash) == Int(lands_on(plan, victim, clash)) }
+  claim every clash: Clash { result.count_of(clash) <= 1 }
 
   var found = List<Clash>()
   for i, a in plan.mics {

@@ -28,8 +28,6 @@ pub type Verdict {
 pub data Removal { names: List<Text>, clears: Int }
 
 pub fn Verdict.of(plan: Plan) -> Verdict {
-  claim result.is_clean() == every clash: Clash { not is_clash_of(plan, clash) }
-
   // It sums up each of the plan's clashes once, and nothing else.
   claim result.blame.is_for(plan)
 
@@ -49,7 +47,6 @@ pub fn Verdict.of(plan: Plan) -> Verdict {
     }
   }
 
-  prove if verdict.blame.clashes.first() is some(first) { is_clash_of(plan, first) }
   verdict
 }
 

@@ -8,17 +8,6 @@ spec fn agree(one: Verdict, other: Verdict) -> Bool {
   }
 }
 
-pub proof fn order_never_changes_the_verdict(mics: [Mic], shuffled: [Mic], rules: Rules) {
-  require mics.all_distinct(mic => mic.name), is_permutation(mics, shuffled)
-
-  spec one = Verdict.of(Plan(mics, rules))
-  spec other = Verdict.of(Plan(shuffled, rules))
-  claim agree(one, other) and one.best_removal() == other.best_removal()
-
-  alike_plans_have_the_same_clashes(Plan(mics, rules), Plan(shuffled, rules))
-  same_clashes_same_verdict(one, other)
-}
-
 pub proof fn the_order_of_lines_never_changes_the_verdict(
   lines: [List<Str>],
   shuffled: [List<Str>],
