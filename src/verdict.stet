@@ -38,13 +38,7 @@ pub fn Verdict.of(plan: Plan) -> Verdict {
       verdict.blame.clashes.count_of(clash) == Int(is_done)
     }
 
-    spec earlier = verdict.blame.clashes
-    clashes = search.clashes_on(plan, victim)
-    for j, clash in clashes {
-      invariant verdict.blame.clashes == earlier + clashes[..j]
-
-      verdict.tally(clash)
-    }
+    for clash in search.clashes_on(plan, victim) { verdict.tally(clash) }
   }
 
   verdict
